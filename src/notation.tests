@@ -1,0 +1,17 @@
+// Lets tests write a stroke as the keys that make it. A dot is a pause as long as a notch.
+import ./hinges { Move, steps_per_notch }
+
+pub fn notches_of(keys: Str) -> List<Move> {
+  keys.char_list().map(key => match key {
+    'a' => Move.left
+    'd' => Move.right
+    's' => Move.down
+    'w' => Move.up
+    '.' => Move.rest
+    else => panic("that isn't a hinge key")
+  })
+}
+
+pub fn moves_of(keys: Str) -> List<Move> {
+  notches_of(keys).flat_map(notch => List.filled(steps_per_notch, notch))
+}
