@@ -1,13 +1,18 @@
 // The game's state, and what the player can do to it. It knows nothing about the screen.
-import ./hinges { Move, Shape }
+import ./hinges { Move }
 import ./stroke { Stroke }
+import ./swimmer { Swimmer }
 
 pub const tick_length = 40ms
 
-pub data App { stroke: Stroke = Stroke.new(), shape: Shape = Shape {}, moves: List<Move> = [] }
+pub data App {
+  stroke: Stroke = Stroke.new(),
+  swimmer: Swimmer = Swimmer {},
+  moves: List<Move> = [],
+}
 
 pub fn App.tick(edit self) {
   move = @stroke.next_move()
-  @shape = @shape.after(move)
+  @swimmer = @swimmer.flexed(move)
   @moves.push(move)
 }

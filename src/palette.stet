@@ -6,6 +6,10 @@ pub const text = Color.numbered(223)
 pub const muted = Color.numbered(137)
 pub const faint = Color.numbered(240)
 pub const player = Color.numbered(220)
+pub const player_head = Color.numbered(231)
+
+pub const honey = Color.rgb(62, 36, 4)
+pub const speck = Color.numbered(130)
 
 pub fn on_panel(color: Color, bold: Bool = false) -> Style {
   Style { color, background: panel, bold }

@@ -5,6 +5,7 @@ import ./app { App, tick_length }
 import ./chart
 import ./hinges { Move }
 import ./palette { on_panel }
+import ./pool
 
 const hinge_keys: [(Key, Char, Move); 4] = [
   (:left, 'a', :left),
@@ -15,10 +16,14 @@ const hinge_keys: [(Key, Char, Move); 4] = [
 
 // This runs again after every key or timer, so the state changes only inside a handler.
 pub fn show(edit game: App) {
-  ui.column(height: :fill, style: on_panel(palette.text), () => {
-    ui.label("Your stroke")
-    ui.canvas(:fixed(chart.columns), :fixed(chart.rows), (edit frame) => {
-      chart.draw(edit frame, game.shape, game.moves, game.stroke.upcoming(), palette.player)
+  ui.row(height: :fill, style: on_panel(palette.text), () => {
+    ui.canvas((edit frame) => pool.draw(edit frame, game.swimmer))
+    ui.column(padding: (2, 0), () => {
+      ui.label("Your stroke")
+      ui.canvas(:fixed(chart.columns), :fixed(chart.rows), (edit frame) => {
+        upcoming = game.stroke.upcoming()
+        chart.draw(edit frame, game.swimmer.shape, game.moves, upcoming, palette.player)
+      })
     })
   })
 

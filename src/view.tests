@@ -23,6 +23,11 @@ fn Player.sees(edit self, parts: [Str]) -> Bool {
   parts.all(part => screen.contains(part))
 }
 
+// Returns the left of the screen, where there's only the pool.
+fn Player.pool(edit self) -> List<List<Char>> {
+  @screen().lines()[1..20].map(line => copy line.char_list().first_items(50))
+}
+
 test "the chart draws the stroke as it's made, and marks what's planned" {
   var player = Player {}
   player.press("ddwwaa")
@@ -45,5 +50,16 @@ test "Space stops the stroke" {
   player.wait(1)
   player.press(" ")
   player.wait(20)
-  expect player.game.shape == hinges.Shape { head: 4 }
+  expect player.game.swimmer.shape == hinges.Shape { head: 4 }
+}
+
+test "a loop moves the swimmer on the screen, and then it stays put" {
+  var player = Player {}
+  start = player.pool()
+  player.press("dwaassddwa")
+  player.wait(40)
+  end = player.pool()
+  expect end != start
+  player.wait(50)
+  expect player.pool() == end
 }
