@@ -2,13 +2,15 @@
 import extra/tui { Color, Frame }
 import ./hinges { Move, Shape, max_bend, opposite, steps_per_notch }
 import ./palette { on_panel }
+import ./stroke
 
 // A cell is twice as tall as it's wide, so a step is one column or half a row.
 pub const columns = 2 * max_bend + 1
 pub const rows = max_bend + 1
 
-// The line fades after these many steps, and is gone after twice as many.
-const fresh_steps = 8 * steps_per_notch
+// The older half of the line is faint.
+const shown_steps = stroke.remembered_notches * steps_per_notch
+const fresh_steps = shown_steps / 2
 
 // The sides of a cell that a line leaves by.
 data Joint { left: Bool = false, right: Bool = false, up: Bool = false, down: Bool = false }
@@ -42,7 +44,7 @@ pub fn draw(edit frame: Frame, pen: Shape, past: [Move], upcoming: [Move], ink: 
     if row % 2 == 0 { frame.put(0, row, marks, on_panel(palette.faint)) }
   }
 
-  way_back = retrace_latest(past, 2 * fresh_steps)
+  way_back = retrace_latest(past, shown_steps)
   draw_line(edit frame, pen, way_back, palette.faint)
   draw_line(edit frame, pen, way_back.first_items(fresh_steps), ink)
   draw_plan(edit frame, pen, upcoming)

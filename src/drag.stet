@@ -30,6 +30,11 @@ Triple is vector
 
 pub fn spine(shape: Shape) -> Spine { spine_at(F64(shape.head), F64(shape.tail)) }
 
+// The average of the three parts' directions, in radians from the middle one's.
+pub fn average_direction(shape: Shape) -> F64 {
+  F64(shape.head - shape.tail) * radians_per_step / 3.0
+}
+
 // How the body moves in still honey while its hinges go one step.
 pub fn of_flex(from: Shape, to: Shape) -> Motion {
   before = spine(from)

@@ -5,6 +5,7 @@ pub const panel = Color.numbered(233)
 pub const text = Color.numbered(223)
 pub const muted = Color.numbered(137)
 pub const faint = Color.numbered(240)
+pub const success = Color.numbered(120)
 pub const player = Color.numbered(220)
 pub const player_head = Color.numbered(231)
 

@@ -2,12 +2,15 @@
 // press plans one notch, and the hinges work through the plan at their own pace.
 import ./hinges { Move, Shape, steps_per_notch }
 
+// The chart shows this many notches, and a loop is one that's still on the chart.
+pub const remembered_notches = 24
+
 pub type Stroke {
   // Every notch so far, both swum and planned.
   notches: List<Move> = [],
   steps_done: Size = 0,
   // Where the hinges will be at the end of the plan.
-  planned_shape: Shape = Shape {},
+  pub readonly planned_shape: Shape = Shape {},
 }
 
 pub fn Stroke.new() -> Stroke { Stroke {} }
@@ -17,6 +20,32 @@ pub fn Stroke.plan(edit self, notch: Move) {
   if notch is :rest or not @planned_shape.allows(notch) { return }
   @notches.push(notch)
   @planned_shape = after_notch(@planned_shape, notch)
+}
+
+// The notches since the pen was last at the point where the plan ends.
+pub fn Stroke.latest_loop(self) -> List<Move>? {
+  recent = @notches.last_items(remembered_notches)
+  var shape = @planned_shape
+  for at, notch in reverse recent {
+    shape = after_notch(shape, hinges.opposite(notch))
+    if shape == @planned_shape { return copy recent[at..] }
+  }
+
+  none
+}
+
+// Plans another lap of the latest loop, unless more than a lap is waiting already. So holding the
+// key down keeps the swimmer going, without piling up laps.
+pub fn Stroke.repeat_loop(edit self) {
+  lap = @latest_loop() else return
+  if @steps_left() > lap.size * steps_per_notch { return }
+  for notch in lap { @plan(notch) }
+}
+
+// Plans the latest loop the other way round, which undoes a lap of it.
+pub fn Stroke.reverse_loop(edit self) {
+  lap = @latest_loop() else return
+  for notch in hinges.retraced(lap) { @plan(notch) }
 }
 
 // Drops the plan, apart from a notch that's under way, so the hinges always rest on a notch.

@@ -1,3 +1,5 @@
+import ./notation { moves_of, notches_of }
+
 fn planned(notches: [Move]) -> Stroke {
   var stroke = Stroke.new()
   for notch in notches { stroke.plan(notch) }
@@ -22,13 +24,44 @@ test "stopping finishes the notch that's under way, and drops the rest" {
   expect stroke.planned_shape == Shape { head: 4 }
 }
 
-type Action = plan(Move) | stop | tick
+test "a loop is what's been drawn since the pen was last at the same point" {
+  expect planned(notches_of("dwa")).latest_loop() is none
+  expect planned(notches_of("dwaassddw")).latest_loop() == notches_of("waassddw")
+  expect planned(notches_of("dwasdwas")).latest_loop() == notches_of("dwas")
+  expect planned(notches_of("da")).latest_loop() == notches_of("da")
+}
+
+test "a figure of eight is one loop, unless it ends where it crosses itself" {
+  expect planned(notches_of("sdwaawds")).latest_loop() == notches_of("awds")
+  expect planned(notches_of("sdwaawdss")).latest_loop() == notches_of("dwaawdss")
+}
+
+test "a loop that has faded from the chart is forgotten" {
+  expect planned(notches_of("d" + "da".repeat(11) + "a")).latest_loop()?.size == 24
+  expect planned(notches_of("d" + "da".repeat(12) + "a")).latest_loop() is none
+}
+
+test "holding the repeat key plans only one lap ahead" {
+  var stroke = planned(notches_of("dwas"))
+  for _ in 0..30 { stroke.repeat_loop() }
+  expect stroke.upcoming() == moves_of("dwasdwas")
+}
+
+test "a loop can be reversed" {
+  var stroke = planned(notches_of("dwas"))
+  stroke.reverse_loop()
+  expect stroke.upcoming() == moves_of("dwaswdsa")
+}
+
+type Action = plan(Move) | repeat | undo | stop | tick
 
 test "the hinges can always follow the plan, and end where it says" (actions: List<Action>) {
   var stroke = Stroke.new(), shape = Shape {}
   for action in actions {
     match action {
       :plan(notch) => stroke.plan(notch)
+      :repeat => stroke.repeat_loop()
+      :undo => stroke.reverse_loop()
       :stop => stroke.stop()
       :tick => shape = shape.after(stroke.next_move())
     }

@@ -19,6 +19,14 @@ pub fn Place.of(point: Point) -> Place { Place { x: to_units(point.x), y: to_uni
 
 pub fn Place.point(self) -> Point { vec2(from_units(@x), from_units(@y)) }
 
+// A swimmer at the origin, whose body as a whole points along the x axis.
+pub fn Swimmer.lying_along_x(shape: Shape) -> Swimmer {
+  Swimmer { heading: to_units(-drag.average_direction(shape)), shape }
+}
+
+// The heading in radians.
+pub fn Swimmer.angle(self) -> F64 { from_units(@heading) }
+
 // Returns the swimmer after one tick in still honey.
 pub fn Swimmer.flexed(self, move: Move) -> Swimmer {
   require @shape.allows(move)
@@ -46,7 +54,7 @@ pub fn Swimmer.swum(self, moves: [Move]) -> Swimmer {
 
 // Where its tips and hinges are in the pool.
 pub fn Swimmer.spine(self) -> Spine {
-  facing = direction(from_units(@heading))
+  facing = direction(@angle())
   [tip, tail_hinge, head_hinge, nose] = drag.spine(@shape)
   center = @place.point()
   [

@@ -25,7 +25,7 @@ fn Player.sees(edit self, parts: [Str]) -> Bool {
 
 // Returns the left of the screen, where there's only the pool.
 fn Player.pool(edit self) -> List<List<Char>> {
-  @screen().lines()[1..20].map(line => copy line.char_list().first_items(50))
+  @screen().lines()[2..20].map(line => copy line.char_list().first_items(50))
 }
 
 test "the chart draws the stroke as it's made, and marks what's planned" {
@@ -62,4 +62,28 @@ test "a loop moves the swimmer on the screen, and then it stays put" {
   expect end != start
   player.wait(50)
   expect player.pool() == end
+}
+
+test "flapping is said to get nowhere, and the hint's loop is a crawl" {
+  var player = Player {}
+  player.press("ddaa")
+  player.wait(16)
+  expect player.sees(["This loop: gets nowhere", "· Crawl", "try → ↑ ← ← ↓ ↓ → → ↑"])
+  player.press("dwaassddw")
+  expect player.sees(["· Crawl"])
+  player.wait(36)
+  expect player.sees(["This loop: 0.6", "✓ Crawl", "Now turn"])
+}
+
+test "Enter swims the loop again, and b undoes a lap" {
+  var player = Player {}
+  player.press("ddwwaass")
+  player.wait(32)
+  after_one_lap = player.game.swimmer
+  player.press("\r")
+  player.wait(32)
+  expect player.game.swimmer.heading == 2 * after_one_lap.heading
+  player.press("b")
+  player.wait(32)
+  expect player.game.swimmer == after_one_lap
 }
