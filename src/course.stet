@@ -1,0 +1,4 @@
+// The courses. On each, the swimmer starts out straight at the origin, facing along the x axis.
+import ./gate { Gate }
+
+pub data Course { title: Text, gates: List<Gate> = [] }

@@ -1,0 +1,63 @@
+// One run of a course: the swimmer, the gates that it has passed, and the clock.
+import ./course { Course }
+import ./gate { Gate }
+import ./hinges { Move }
+import ./swimmer { Swimmer }
+
+pub type Race {
+  pub readonly course: Course,
+  pub readonly swimmer: Swimmer = Swimmer {},
+  pub readonly gates_passed: Size = 0,
+  // One for each tick on the clock.
+  pub readonly moves: List<Move> = [],
+}
+  claim @gates_passed <= @course.gates.size
+
+pub fn Race.new(take course: Course) -> Race {
+  claim result.gates_passed == 0 and result.ticks() == 0
+
+  Race { course }
+}
+
+pub fn Race.ticks(self) -> Size { @moves.size }
+
+pub fn Race.next_gate(self) -> Gate? { @course.gates.get(@gates_passed) }
+
+// A course with no gates is never finished.
+pub fn Race.is_finished(self) -> Bool { @gates_passed > 0 and @next_gate() is none }
+
+pub fn Race.tick(edit self, move: Move) {
+  require @swimmer.shape.allows(move)
+
+  spec before = old self
+  spec is_over = 0 < before.gates_passed and before.gates_passed == before.course.gates.size
+  spec is_on_the_clock = not is_over and (before.moves.size > 0 or move is not :rest)
+
+  // The clock counts every tick from the first stroke to the last gate, and no others.
+  claim if is_on_the_clock { @moves == before.moves + [move] } else { identical(self, before) }
+  claim identical(@course, before.course)
+
+  // The next gate counts when it's crossed, and no other gate does.
+  claim if is_on_the_clock {
+    @gates_passed
+      == before.gates_passed
+        + if before.course.gates.get(before.gates_passed) is some(gate)
+            and gate.is_crossed(before.swimmer.place, @swimmer.place) {
+              1
+            } else {
+              0
+            }
+  }
+
+  // Only the hinges move the swimmer.
+  claim if is_on_the_clock { @swimmer == before.swimmer.flexed(move) }
+  claim if move is :rest {
+    @swimmer == before.swimmer and @gates_passed == before.gates_passed
+  }
+
+  if @is_finished() or (@moves.is_empty() and move is :rest) { return }
+  from = @swimmer.place
+  @swimmer = @swimmer.flexed(move)
+  @moves.push(move)
+  if @next_gate() is some(gate) and gate.is_crossed(from, @swimmer.place) { @gates_passed += 1 }
+}
