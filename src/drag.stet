@@ -43,6 +43,13 @@ pub fn of_flex(from: Shape, to: Shape) -> Motion {
   balance(halfway, (part, fraction) => along(before, part, fraction) - along(after, part, fraction))
 }
 
+// How the body moves in one tick of a current, with its hinges still. `flow` says how far the honey
+// at a point moves in that time.
+pub fn of_current(shape: Shape, flow: fn(Point) -> Point) -> Motion {
+  points = spine(shape)
+  balance(points, (part, fraction) => flow(along(points, part, fraction)))
+}
+
 fn spine_at(head_steps: F64, tail_steps: F64) -> Spine {
   head = head_steps * radians_per_step
   tail = tail_steps * radians_per_step

@@ -51,3 +51,10 @@ test "a straight swimmer recoils as the textbook says" {
   motion = of_flex(Shape {}, Shape { head: 1 })
   expect (motion.turn / radians_per_step + 7.0 / 27.0).abs() < 0.002
 }
+
+test "in a current that shears, the drag on the three parts cancels" (shape: Shape) {
+  motion = of_current(shape, point => vec2(0.1 * point.y, 0.05))
+  expect leftover(spine(shape), (_, _, place) => {
+    motion.shift + place.perpendicular() * motion.turn - vec2(0.1 * place.y, 0.05)
+  }) < 1e-4
+}

@@ -30,6 +30,7 @@ pub fn Race.tick(edit self, move: Move) {
   require @swimmer.shape.allows(move)
 
   spec before = old self
+  spec is_still = before.course.currents.is_empty()
   spec is_over = 0 < before.gates_passed and before.gates_passed == before.course.gates.size
   spec is_on_the_clock = not is_over and (before.moves.size > 0 or move is not :rest)
 
@@ -49,15 +50,15 @@ pub fn Race.tick(edit self, move: Move) {
             }
   }
 
-  // Only the hinges move the swimmer.
-  claim if is_on_the_clock { @swimmer == before.swimmer.flexed(move) }
-  claim if move is :rest {
+  // In still honey, only the hinges move the swimmer.
+  claim if is_still and is_on_the_clock { @swimmer == before.swimmer.flexed(move) }
+  claim if is_still and move is :rest {
     @swimmer == before.swimmer and @gates_passed == before.gates_passed
   }
 
   if @is_finished() or (@moves.is_empty() and move is :rest) { return }
   from = @swimmer.place
-  @swimmer = @swimmer.flexed(move)
+  @swimmer = @swimmer.flexed(move).drifted(@course.currents)
   @moves.push(move)
   if @next_gate() is some(gate) and gate.is_crossed(from, @swimmer.place) { @gates_passed += 1 }
 }

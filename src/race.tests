@@ -1,3 +1,5 @@
+import vectors { vec2 }
+import ./current { Current }
 import ./notation { moves_of }
 
 const crawl = "aassddww"
@@ -53,4 +55,13 @@ test "a pool with no gates never ends" {
   var race = race_through([])
   race.swim("dw" + crawl)
   expect not race.is_finished() and race.ticks() == 40
+}
+
+test "a current waits for the first stroke, and can then carry the swimmer through a gate" {
+  stream = Current.stream(vec2(0.0, 0.0), vec2(0.01, 0.0), 5.0)
+  var race = Race.new(Course { title: "Test", gates: [gate_at(1.0)], currents: [stream] })
+  race.swim(".".repeat(50))
+  expect race.swimmer == Swimmer {}
+  race.swim("da" + ".".repeat(50))
+  expect race.is_finished() and 99 <= race.ticks() <= 102
 }

@@ -4,6 +4,7 @@
 // each step, in the same way whichever way the step is taken. So no error is left over when a
 // stroke is reversed, however long it was.
 import vectors { vec2 }
+import ./current { Current, flow_at }
 import ./drag { Motion, Point, Spine }
 import ./hinges { Move, Shape }
 
@@ -43,6 +44,19 @@ pub fn Swimmer.flexed(self, move: Move) -> Swimmer {
   }
 
   Swimmer { ..moved, shape: next }
+}
+
+// Returns the swimmer after these currents have dragged on its parts for one tick.
+pub fn Swimmer.drifted(self, currents: [Current]) -> Swimmer {
+  claim if currents.is_empty() { result == self }
+  claim result.shape == @shape
+
+  if currents.is_empty() { return self }
+  facing = direction(@angle())
+  into_own_frame = direction(-@angle())
+  @carried(drag.of_current(@shape, point => {
+    flow_at(currents, @place.point() + point.rotate(facing)).rotate(into_own_frame)
+  }))
 }
 
 // Returns the swimmer after it makes these moves in still honey.

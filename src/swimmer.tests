@@ -59,3 +59,28 @@ test "a stroke goes the way that the swimmer faces" {
   expect (facing_up.place.point() - vec2(-left, ahead)).length() < 1e-4
   expect (Swimmer { heading: 1_570_796 }.spine()[3] - vec2(0.0, 1.5)).length() < 1e-4
 }
+
+test "an even current carries any shape along, without turning it" (shape: Shape, heading: i32) {
+  wide = Current.stream(vec2(0.0, 0.0), vec2(0.003, -0.004), 1e6)
+  start = Swimmer { heading, shape }
+  expect start.drifted([wide]) == Swimmer { ..start, place: Place { x: 3000, y: -4000 } }
+}
+
+test "an eddy turns a swimmer in its eye" (shape: Shape, heading: i32) {
+  wide = Current.eddy(vec2(0.0, 0.0), 0.002, 1e6)
+  expect Swimmer { heading, shape }.drifted([wide])
+    == Swimmer { heading: Int(heading) + 2000, shape }
+}
+
+test "a current that catches only the head swings the swimmer round" {
+  end = Swimmer {}.drifted([Current.stream(vec2(1.2, 0.0), vec2(0.0, 0.005), 0.5)])
+  expect end.heading > 0 and end.place.y > 0
+}
+
+test "outside a current, the honey is still" (shape: Shape, heading: i32) {
+  currents = [
+    Current.stream(vec2(3.0, 0.0), vec2(0.0, 0.005), 1.0),
+    :eddy(vec2(0.0, 4.0), 0.01, 2.0),
+  ]
+  expect Swimmer { heading, shape }.drifted(currents) == Swimmer { heading, shape }
+}
