@@ -1,29 +1,22 @@
 // The game's state, and what the player can do to it. It knows nothing about the screen.
-import ./effect { Effect, Skill }
-import ./hinges { Move }
-import ./stroke { Stroke }
-import ./swimmer { Swimmer }
-
-pub const tick_length = 40ms
+import ./attempt { Attempt }
+import ./course { Course, courses }
 
 pub data App {
-  stroke: Stroke = Stroke.new(),
-  swimmer: Swimmer = Swimmer {},
-  moves: List<Move> = [],
-  skills_found: Set<Skill> = Set(),
+  selected: Size = 0,
+  // This is none in the menu.
+  attempt: Attempt? = none,
 }
+
+pub fn App.course(self) -> read Course { courses[@selected] }
+
+// Goes round from the last course to the first, and back.
+pub fn App.move_selection(edit self, places: Int) {
+  @selected = (@selected + places).floor_mod(courses.size)
+}
+
+pub fn App.start(edit self) { @attempt = Attempt.new(@course()) }
 
 pub fn App.tick(edit self) {
-  move = @stroke.next_move()
-  @swimmer = @swimmer.flexed(move)
-  @moves.push(move)
-
-  // A loop counts once the swimmer has got to the end of it.
-  if move is not :rest and @swimmer.shape == @stroke.planned_shape {
-    if @loop_effect()?.skill() is some(skill) { @skills_found.add(skill) }
-  }
-}
-
-pub fn App.loop_effect(self) -> Effect? {
-  Effect.of(@stroke.planned_shape, try @stroke.latest_loop())
+  if edit @attempt is some(current) { current.tick() }
 }

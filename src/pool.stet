@@ -6,6 +6,7 @@ import extra/tui { Color, Frame }
 import ./drag { Point }
 import ./palette
 import ./picture { Picture, along_line, dots_across, dots_down, over_disc, whole }
+import ./race { Race }
 import ./swimmer { Swimmer }
 
 // In a small window the camera shows less of the pool, so that the swimmer can still be made out.
@@ -17,12 +18,12 @@ const edge_margin = 1.7
 // `scale` is in dots for each length, and `middle` is the middle of the picture.
 type Camera { focus: Point, scale: F64, middle: Point }
 
-pub fn draw(edit frame: Frame, swimmer: Swimmer) {
+pub fn draw(edit frame: Frame, run: Race) {
   size = vec2(F64(frame.columns * dots_across), F64(frame.rows * dots_down))
-  camera = Camera.new(size, vec2(1.0, 0.0), vec2(8.0, 5.5), swimmer.place.point())
+  camera = Camera.new(size, vec2(1.0, 0.0), vec2(8.0, 5.5), run.swimmer.place.point())
   var canvas = Picture.new(frame.columns, frame.rows, _ => palette.honey)
   draw_specks(edit canvas, camera)
-  draw_swimmer(edit canvas, camera, swimmer, palette.player, palette.player_head)
+  draw_swimmer(edit canvas, camera, run.swimmer, palette.player, palette.player_head)
   canvas.paint(edit frame)
 }
 

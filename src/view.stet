@@ -1,73 +1,61 @@
-// What the screen shows, and what each key does.
+// Chooses the screen, and has the menu. A view runs again after every key or timer, so the state
+// changes only inside a handler.
 import extra/term_ui as ui
-import extra/tui { Key }
-import ./app { App, tick_length }
-import ./chart
-import ./effect { Skill }
-import ./hinges { Move }
+import ./app { App }
+import ./attempt { tick_length }
+import ./course { courses }
 import ./palette { on_panel }
 import ./pool
+import ./race { Race }
+import ./race_view
 
-const hinge_keys: [(Key, Char, Move); 4] = [
-  (:left, 'a', :left),
-  (:right, 'd', :right),
-  (:down, 's', :down),
-  (:up, 'w', :up),
-]
-
-// This runs again after every key or timer, so the state changes only inside a handler.
 pub fn show(edit game: App) {
   ui.column(height: :fill, style: on_panel(palette.text), () => {
-    skills_line(game)
-    ui.row(height: :fill, () => {
-      ui.canvas((edit frame) => pool.draw(edit frame, game.swimmer))
-      ui.column(padding: (1, 0), () => {
-        ui.label("Your stroke")
-        ui.canvas(:fixed(chart.columns), :fixed(chart.rows), (edit frame) => {
-          upcoming = game.stroke.upcoming()
-          chart.draw(edit frame, game.swimmer.shape, game.moves, upcoming, palette.player)
-        })
-      })
-    })
-
-    loop_line(game)
-    ui.label(
-      " ←→ head  ↑↓ tail  Enter repeat  b undo loop  Space stop  q quit",
-      on_panel(palette.muted),
-    )
+    if edit game.attempt is some(current) { race_view.show(edit current) } else { menu(edit game) }
   })
 
-  for (arrow, letter, notch) in hinge_keys {
-    if ui.is_pressed(arrow) or ui.is_pressed(:char(letter)) { game.stroke.plan(notch) }
+  if game.attempt is some(current) and current.is_live() and ui.every("tick", tick_length) {
+    game.tick()
   }
 
-  if ui.is_pressed(:enter) { game.stroke.repeat_loop() }
-  if ui.is_pressed(:char('b')) { game.stroke.reverse_loop() }
-  if ui.is_pressed(:char(' ')) { game.stroke.stop() }
+  if game.attempt is not none { leaving_keys(edit game) }
   if ui.is_pressed(:char('q')) { ui.quit() }
-  if ui.every("tick", tick_length) { game.tick() }
 }
 
-fn skills_line(game: App) {
-  ui.row(gap: 3, padding: (1, 0), () => {
-    for skill in Skill.all {
-      if game.skills_found.has(skill) {
-        ui.label("✓ {skill.title}", on_panel(palette.success, bold: true))
-      } else {
-        ui.label("· {skill.title}", on_panel(palette.muted))
-      }
-    }
+fn leaving_keys(edit game: App) {
+  if game.attempt is some(current) and current.race.is_finished() and ui.is_pressed(:char('n')) {
+    game.move_selection(1)
+    game.start()
+  }
+
+  if ui.is_pressed(:char('r')) { game.start() }
+  if ui.is_pressed(:escape) { game.attempt = none }
+}
+
+fn menu(edit game: App) {
+  ui.label(" RACING THROUGH HONEY", on_panel(palette.player, bold: true))
+  ui.label(" Nothing coasts here, and a stroke that retraces itself gets you nowhere.")
+  ui.row(height: :fill, () => {
+    ui.column(width: :fixed(28), padding: (1, 1), () => course_list(game))
+    ui.canvas((edit frame) => pool.draw(edit frame, Race.new(game.course())))
   })
 
-  if Skill.all.first_where(skill => not game.skills_found.has(skill)) is some(skill) {
-    ui.label(" {skill.hint}")
-  }
+  ui.label(" {game.course().advice}")
+  ui.label(" ↑↓ choose  Enter swim  q quit", on_panel(palette.muted))
+
+  if ui.is_pressed(:up) or ui.is_pressed(:char('w')) { game.move_selection(-1) }
+  if ui.is_pressed(:down) or ui.is_pressed(:char('s')) { game.move_selection(1) }
+  if ui.is_pressed(:enter) { game.start() }
 }
 
-fn loop_line(game: App) {
-  if game.loop_effect() is some(lap) {
-    ui.label(" This loop: {lap.describe()}", on_panel(palette.player))
-  } else {
-    ui.label(" Bring the pen back to a point on its line to close a loop.", on_panel(palette.muted))
+fn course_list(game: App) {
+  ui.label("{"Par".pad_start(19)}", on_panel(palette.muted))
+  for at, entry in courses {
+    par = if entry.is_practice() { "" } else { "{entry.par}" }
+    is_selected = at == game.selected
+    ui.label(
+      "{if is_selected { "▶" } else { " " }} {entry.title.pad_end(13)}{par.pad_start(4)}",
+      on_panel(if is_selected { palette.player } else { palette.text }, bold: is_selected),
+    )
   }
 }

@@ -1,6 +1,17 @@
 // A Session runs the view with no terminal.
 
+import ./hinges
+
 type Player { game: App = App {}, session: ui.Session = ui.Session.new((80, 24)) }
+
+// Picks a course from the menu, by its place in the list.
+fn Player.on_course(place: Size) -> Player {
+  var player = Player {}
+  player.press("s".repeat(place) + "\r")
+  player
+}
+
+fn Player.race(self) -> Race { @game.attempt?.race else panic("the player is in the menu") }
 
 fn Player.screen(edit self) -> Text {
   @session.render((edit provider) => with ui.View = edit provider { show(edit @game) }).text()
@@ -29,7 +40,7 @@ fn Player.pool(edit self) -> List<List<Char>> {
 }
 
 test "the chart draws the stroke as it's made, and marks what's planned" {
-  var player = Player {}
+  var player = Player.on_course(0)
   player.press("ddwwaa")
   player.wait(14)
   expect player.sees(["·   ·   ○   ○   ○", "·   ·   ·   ·   ·", "▲", "·   ·   ────────╯"])
@@ -38,23 +49,23 @@ test "the chart draws the stroke as it's made, and marks what's planned" {
 }
 
 test "the arrows do what the letters do" {
-  var player = Player {}
+  var player = Player.on_course(0)
   player.press("\x1b[C\x1b[A\x1b[D\x1b[B")
   player.wait(16)
-  expect player.game.moves.chunks(4).map(notch => notch[0]) == [:right, :up, :left, :down]
+  expect player.race().moves.chunks(4).map(notch => notch[0]) == [:right, :up, :left, :down]
 }
 
 test "Space stops the stroke" {
-  var player = Player {}
+  var player = Player.on_course(0)
   player.press("ddww")
   player.wait(1)
   player.press(" ")
   player.wait(20)
-  expect player.game.swimmer.shape == hinges.Shape { head: 4 }
+  expect player.race().swimmer.shape == hinges.Shape { head: 4 }
 }
 
 test "a loop moves the swimmer on the screen, and then it stays put" {
-  var player = Player {}
+  var player = Player.on_course(0)
   start = player.pool()
   player.press("dwaassddwa")
   player.wait(40)
@@ -65,7 +76,7 @@ test "a loop moves the swimmer on the screen, and then it stays put" {
 }
 
 test "flapping is said to get nowhere, and the hint's loop is a crawl" {
-  var player = Player {}
+  var player = Player.on_course(0)
   player.press("ddaa")
   player.wait(16)
   expect player.sees(["This loop: gets nowhere", "· Crawl", "try → ↑ ← ← ↓ ↓ → → ↑"])
@@ -76,14 +87,50 @@ test "flapping is said to get nowhere, and the hint's loop is a crawl" {
 }
 
 test "Enter swims the loop again, and b undoes a lap" {
-  var player = Player {}
+  var player = Player.on_course(0)
   player.press("ddwwaass")
   player.wait(32)
-  after_one_lap = player.game.swimmer
+  after_one_lap = player.race().swimmer
   player.press("\r")
   player.wait(32)
-  expect player.game.swimmer.heading == 2 * after_one_lap.heading
+  expect player.race().swimmer.heading == 2 * after_one_lap.heading
   player.press("b")
   player.wait(32)
-  expect player.game.swimmer == after_one_lap
+  expect player.race().swimmer == after_one_lap
+}
+
+test "the menu goes round the courses, and Esc comes back to it" {
+  var player = Player {}
+  expect player.sees(["▶ Practice Pool", "First Crawl   350"])
+  player.press("w\r")
+  expect player.sees(["Stirred Pot", "Gates 0/4", "0 ticks"])
+  player.press("\x1b")
+  expect player.sees(["RACING THROUGH HONEY", "▶ Stirred Pot"])
+}
+
+test "a pause stops the clock and the current, and takes no strokes" {
+  var player = Player.on_course(6)
+  player.press("dw")
+  player.wait(5)
+  player.press("p")
+  paused = player.race()
+  player.press("aa")
+  player.wait(50)
+  expect player.sees(["Paused", "5 ticks"]) and player.race() == paused
+  player.press("p")
+  player.wait(50)
+  expect player.race().ticks() == 55
+    and player.race().swimmer.shape == hinges.Shape { head: 4, tail: 4 }
+}
+
+test "a race ends with its time, and r or n starts another" {
+  var player = Player.on_course(1)
+  player.wait(20)
+  player.press("dw" + "aassddww".repeat(10))
+  player.wait(340)
+  player.press("\r")
+  expect player.sees(["Gates 3/3", "Finished", "300 ticks (12.00 s)", "50 faster than par"])
+  (key, title) = each(("r", "First Crawl"), ("n", "Hairpin"))
+  player.press(key)
+  expect player.sees([title, "Gates 0/", " 0 ticks"])
 }

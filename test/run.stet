@@ -28,8 +28,8 @@ fn main() {
   :started(child) = exec.start(program, options) else panic("it didn't start")
   terminal = Exec.stream(child, :input) else panic("it has no terminal")
   var screen = tui.Pane.new(80, 24, 0)
-  wait_for(terminal, edit screen, "Your stroke")
-  terminal.add("d".bytes)
+  wait_for(terminal, edit screen, "RACING THROUGH HONEY")
+  terminal.add("\rd".bytes)
   wait_for(terminal, edit screen, "────●")
   terminal.add("q".bytes)
 

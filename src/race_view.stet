@@ -1,0 +1,120 @@
+// The screen and the keys while the swimmer is in the pool.
+import extra/term_ui as ui
+import extra/tui { Color, Key }
+import ./attempt { Attempt, tick_length }
+import ./chart
+import ./effect { Skill }
+import ./hinges { Move }
+import ./palette { on_panel }
+import ./pool
+import ./race { Race }
+
+const hinge_keys: [(Key, Char, Move); 4] = [
+  (:left, 'a', :left),
+  (:right, 'd', :right),
+  (:down, 's', :down),
+  (:up, 'w', :up),
+]
+
+const key_help = " ←→ head  ↑↓ tail  Enter repeat  b undo  Space stop  p pause  r retry  Esc menu"
+
+pub fn show(edit current: Attempt) {
+  if current.race.course.is_practice() { practice_heading(current) } else { race_heading(current) }
+  ui.row(height: :fill, () => {
+    ui.canvas((edit frame) => pool.draw(edit frame, current.race))
+    ui.column(padding: (1, 0), () => charts(current))
+  })
+
+  loop_line(current)
+  ui.label(key_help, on_panel(palette.muted))
+
+  if current.race.is_finished() { return results(current) }
+  if current.is_paused { notice("Paused", () => ui.label("p carry on")) }
+  if ui.is_pressed(:char('p')) { current.is_paused = not current.is_paused }
+  if current.is_live() { stroke_keys(edit current) }
+}
+
+fn stroke_keys(edit current: Attempt) {
+  for (arrow, letter, notch) in hinge_keys {
+    if ui.is_pressed(arrow) or ui.is_pressed(:char(letter)) { current.stroke.plan(notch) }
+  }
+
+  if ui.is_pressed(:enter) { current.stroke.repeat_loop() }
+  if ui.is_pressed(:char('b')) { current.stroke.reverse_loop() }
+  if ui.is_pressed(:char(' ')) { current.stroke.stop() }
+}
+
+fn practice_heading(current: Attempt) {
+  ui.row(gap: 3, padding: (1, 0), () => {
+    ui.label(current.race.course.title, on_panel(palette.player, bold: true))
+    for skill in Skill.all {
+      if current.skills_found.has(skill) {
+        ui.label("✓ {skill.title}", on_panel(palette.success, bold: true))
+      } else {
+        ui.label("· {skill.title}", on_panel(palette.muted))
+      }
+    }
+  })
+
+  missing = Skill.all.first_where(skill => not current.skills_found.has(skill))
+  ui.label(" {missing?.hint else "You've found all three. Press Esc, and pick a course."}")
+}
+
+fn race_heading(current: Attempt) {
+  run = current.race
+  ui.row(gap: 3, padding: (1, 0), () => {
+    ui.label(run.course.title, on_panel(palette.player, bold: true))
+    ui.label("Gates {run.gates_passed}/{run.course.gates.size}", on_panel(palette.success))
+    ui.label(run.ticks().with_noun("tick", "ticks"), on_panel(palette.text, bold: true))
+    ui.spacer()
+    ui.label("Par {run.course.par}", on_panel(palette.muted))
+  })
+
+  ui.label(" {run.course.advice}")
+}
+
+fn charts(current: Attempt) {
+  upcoming = if current.race.is_finished() { [] } else { current.stroke.upcoming() }
+  titled_chart("You", current.race, upcoming, palette.player)
+}
+
+fn titled_chart(title: Str, run: Race, upcoming: [Move], ink: Color) {
+  ui.label(title, on_panel(ink, bold: true), align: :center)
+  ui.canvas(:fixed(chart.columns), :fixed(chart.rows), (edit frame) => {
+    chart.draw(edit frame, run.swimmer.shape, run.moves, upcoming, ink)
+  })
+}
+
+fn loop_line(current: Attempt) {
+  if current.loop_effect() is some(lap) {
+    ui.label(" This loop: {lap.describe()}", on_panel(palette.player))
+  } else if current.race.ticks() == 0 and not current.race.course.is_practice() {
+    ui.label(" The clock starts at your first stroke.", on_panel(palette.muted))
+  } else {
+    ui.label(" Bring the pen back to a point on its line to close a loop.", on_panel(palette.muted))
+  }
+}
+
+// Enter does nothing here, since the player may still be pressing it to repeat a loop.
+fn results(current: Attempt) {
+  ticks = current.race.ticks()
+  notice("Finished", () => {
+    ui.label(
+      "{ticks} ticks ({(tick_length * ticks).float_seconds().to_fixed(2)} s)",
+      on_panel(palette.player, bold: true),
+    )
+    ui.label(compared(ticks, current.race.course.par, "par"))
+    ui.label("r retry  n next course  Esc menu", on_panel(palette.muted))
+  })
+}
+
+fn compared(ticks: Int, target: Int, name: Str) -> Text {
+  if ticks == target { return "Level with {name}" }
+  "{(ticks - target).abs()} {if ticks < target { "faster" } else { "slower" }} than {name}"
+}
+
+fn notice(title: Str, lines: fn()) {
+  ui.overlay(:center, () => ui.column(style: on_panel(palette.text), () => {
+    ui.panel(title, padding: (2, 0), children: lines)
+  }))
+}
