@@ -3,12 +3,16 @@ import ./course { Course }
 import ./effect { Effect, Skill }
 import ./race { Race }
 import ./stroke { Stroke }
+import ./swimmer { Place }
 
 pub const tick_length = 40ms
+const trail_length = 600
 
 pub data Attempt {
   race: Race,
   stroke: Stroke = Stroke.new(),
+  // The latest places that the swimmer's center has been.
+  trail: List<Place> = [],
   is_paused: Bool = false,
   skills_found: Set<Skill> = Set(),
 }
@@ -21,6 +25,7 @@ pub fn Attempt.tick(edit self) {
   if not @is_live() { return }
   move = @stroke.next_move()
   @race.tick(move)
+  @extend_trail()
 
   // A loop counts once the swimmer has got to the end of it.
   if move is not :rest and @race.swimmer.shape == @stroke.planned_shape {
@@ -30,4 +35,10 @@ pub fn Attempt.tick(edit self) {
 
 pub fn Attempt.loop_effect(self) -> Effect? {
   Effect.of(@stroke.planned_shape, try @stroke.latest_loop())
+}
+
+fn Attempt.extend_trail(edit self) {
+  if @trail.last() == @race.swimmer.place { return }
+  @trail.push(@race.swimmer.place)
+  if @trail.size > trail_length { _ = @trail.remove(0) }
 }

@@ -44,6 +44,17 @@ pub fn Picture.glyph(edit self, point: Point, glyph: Char, ink: Color) {
   cell.ink = ink
 }
 
+// Centers one line of text on a point, and shifts it sideways if that keeps it in the picture.
+pub fn Picture.label(edit self, point: Point, text: Str, ink: Color) {
+  if @dot_at(point) is none { return }
+  chars = text.char_list()
+  column = whole(point.x) / dots_across - chars.size / 2
+  first = max(min(column, @columns - chars.size), 0)
+  for at, char in chars {
+    @glyph(vec2(F64((first + at) * dots_across), point.y), char, ink)
+  }
+}
+
 // Changes the ink of the cell at this point, and keeps its dots.
 pub fn Picture.recolor(edit self, point: Point, ink: Color) {
   (x, y) = @dot_at(point) else return

@@ -3,11 +3,13 @@ import math { pi }
 import random
 import vectors { vec2 }
 import extra/tui { Color, Frame }
+import ./course { Course }
+import ./current { flow_at }
 import ./drag { Point }
 import ./palette
 import ./picture { Picture, along_line, dots_across, dots_down, over_disc, whole }
 import ./race { Race }
-import ./swimmer { Swimmer }
+import ./swimmer { Place, Swimmer }
 
 // In a small window the camera shows less of the pool, so that the swimmer can still be made out.
 const min_dots_per_length = 7.0
@@ -15,16 +17,48 @@ const min_dots_per_length = 7.0
 // The camera follows a swimmer whose center comes this close to the edge, in lengths.
 const edge_margin = 1.7
 
+const gate_margin = 1.0
+
+// A speck in a current drifts for this many ticks, and then starts again.
+const speck_life = 100
+
+// A current this fast, in lengths for each tick, gives the honey its lightest color.
+const brisk_flow = 0.008
+
+// Counterclockwise from the x axis.
+const arrows: [Char; 8] = ['→', '↗', '↑', '↖', '←', '↙', '↓', '↘']
+
 // `scale` is in dots for each length, and `middle` is the middle of the picture.
 type Camera { focus: Point, scale: F64, middle: Point }
 
-pub fn draw(edit frame: Frame, run: Race) {
+pub fn draw(edit frame: Frame, run: Race, trail: [Place]) {
   size = vec2(F64(frame.columns * dots_across), F64(frame.rows * dots_down))
-  camera = Camera.new(size, vec2(1.0, 0.0), vec2(8.0, 5.5), run.swimmer.place.point())
-  var canvas = Picture.new(frame.columns, frame.rows, _ => palette.honey)
-  draw_specks(edit canvas, camera)
+  (center, extent) = area_of(run.course)
+  camera = Camera.new(size, center, extent, run.swimmer.place.point())
+  var canvas = Picture.new(frame.columns, frame.rows, dot => {
+    honey_color(flow_at(run.course.currents, camera.in_pool(dot)).length())
+  })
+
+  draw_specks(edit canvas, camera, run)
+  for place in trail { canvas.dot(camera.on_screen(place.point()), palette.trail) }
+  draw_gates(edit canvas, camera, run)
   draw_swimmer(edit canvas, camera, run.swimmer, palette.player, palette.player_head)
+  if run.next_gate() is some(gate) { point_toward(edit canvas, camera, gate.middle()) }
   canvas.paint(edit frame)
+}
+
+// Returns the center and the size of an area that has the start and every gate in it.
+fn area_of(course: Course) -> (Point, Point) {
+  if course.is_practice() { return (vec2(1.0, 0.0), vec2(8.0, 5.5)) }
+  var low = vec2(-edge_margin, -edge_margin), high = vec2(edge_margin, edge_margin)
+  for gate in course.gates {
+    for post in [gate.post.point(), gate.other_post.point()] {
+      low = low.min(post - gate_margin)
+      high = high.max(post + gate_margin)
+    }
+  }
+
+  (low.mix(high, 0.5), high - low)
 }
 
 // Shows the area around `center` that's `extent` in size, unless the swimmer has left it.
@@ -41,17 +75,62 @@ fn Camera.in_pool(self, dot: Point) -> Point { @focus + flipped(dot - @middle) /
 // The pool's y goes up, and the screen's goes down.
 fn flipped(point: Point) -> Point { vec2(point.x, -point.y) }
 
-// One speck hangs in each square of the pool, to judge the swimmer's progress by.
-fn draw_specks(edit canvas: Picture, camera: Camera) {
+fn honey_color(speed: F64) -> Color {
+  shades = palette.honey_shades
+  shades[min(whole(speed / brisk_flow * F64(shades.size - 1) + 0.5), shades.size - 1)]
+}
+
+fn arrow_for(direction: Point) -> Char {
+  arrows[whole(direction.y.atan2(direction.x) / (pi / 4.0) + 0.5).floor_mod(8)]
+}
+
+// One speck hangs in each square of the pool, to judge the swimmer's progress by. In a current it's
+// an arrow, which drifts at the current's own speed.
+fn draw_specks(edit canvas: Picture, camera: Camera, run: Race) {
   top_left = camera.in_pool(vec2(0.0, 0.0))
   bottom_right = camera.in_pool(camera.middle * 2.0)
   for y in whole(bottom_right.y)..=whole(top_left.y) {
     for x in whole(top_left.x)..=whole(bottom_right.x) {
       var scatter = random.new(u64.wrap(x * 7919 + y))
       speck = vec2(F64(x) + scatter.float(), F64(y) + scatter.float())
-      canvas.dot(camera.on_screen(speck), palette.speck)
+      flow = flow_at(run.course.currents, speck)
+      if flow.length() == 0.0 {
+        canvas.dot(camera.on_screen(speck), palette.speck)
+      } else {
+        age = (run.ticks() + scatter.below(speck_life)) % speck_life - speck_life / 2
+        canvas.glyph(camera.on_screen(speck + flow * F64(age)), arrow_for(flow), palette.flow)
+      }
     }
   }
+}
+
+// A gate's posts show its number until it's passed, and the next gate has a solid line.
+fn draw_gates(edit canvas: Picture, camera: Camera, run: Race) {
+  for at, gate in run.course.gates {
+    posts = [camera.on_screen(gate.post.point()), camera.on_screen(gate.other_post.point())]
+    if at < run.gates_passed {
+      for post in posts { canvas.glyph(post, '✓', palette.muted) }
+      continue
+    }
+
+    (ink, spacing) = if at == run.gates_passed {
+      (palette.success, 0.5)
+    } else {
+      (palette.later_gate, 3.0)
+    }
+
+    along_line(posts[0], posts[1], spacing, (dot, _) => canvas.dot(dot, ink))
+    for post in posts { canvas.label(post, "{at + 1}", ink) }
+  }
+}
+
+// Puts an arrow at the edge of the picture if `target` is out of sight.
+fn point_toward(edit canvas: Picture, camera: Camera, target: Point) {
+  offset = camera.on_screen(target) - camera.middle
+  overshoot = (offset.abs() / (camera.middle + 0.5)).max_abs_component()
+  if overshoot <= 1.0 { return }
+  edge = camera.middle + offset * (0.92 / overshoot)
+  canvas.label(edge, "{arrow_for(flipped(offset))} gate", palette.success)
 }
 
 // Each part is a paddle that narrows toward its ends, so the hinges show.

@@ -1,3 +1,36 @@
+import ./course { courses }
+import ./gate { Gate }
+import ./notation { moves_of }
+
+fn drawn(run: Race) -> Text {
+  var frame = Frame.new((61, 20))
+  draw(edit frame, run, [])
+  frame.text()
+}
+
+test "on a standard terminal, both posts of every gate are in view at the start" {
+  course = courses[each(0..courses.size)]
+  screen = drawn(Race.new(course))
+  for number in 1..=course.gates.size { expect screen.count("{number}") == 2 }
+}
+
+test "a gate that's been passed is ticked off" {
+  var run = Race.new(courses[1])
+  for move in moves_of("dw" + "aassddww".repeat(7)) { run.tick(move) }
+  expect drawn(run).count("✓") >= 2 and not drawn(run).contains("1") and drawn(run).contains("3")
+}
+
+test "arrows show which way the currents go" {
+  expect drawn(Race.new(courses[5])).contains("↑") and drawn(Race.new(courses[5])).contains("↓")
+  expect not drawn(Race.new(courses[1])).contains("→")
+}
+
+test "a gate that's out of sight is pointed to" {
+  (x, y, pointer) = each((-90.0, 0.0, "← gate"), (90.0, 0.0, "→ gate"), (0.0, 90.0, "↑ gate"))
+  far = Course { title: "Far", gates: [Gate.between((x, y - 1.0), (x, y + 1.0))] }
+  expect drawn(Race.new(far)).contains(pointer)
+}
+
 test "the camera keeps the swimmer in view, wherever it goes" (x: i32, y: i32, wide: u8, tall: u8) {
   size = vec2(F64(wide) + 1.0, F64(tall) + 1.0)
   swimmer = vec2(F64(x), F64(y)) / 100.0

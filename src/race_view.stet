@@ -21,7 +21,7 @@ const key_help = " ←→ head  ↑↓ tail  Enter repeat  b undo  Space stop  p
 pub fn show(edit current: Attempt) {
   if current.race.course.is_practice() { practice_heading(current) } else { race_heading(current) }
   ui.row(height: :fill, () => {
-    ui.canvas((edit frame) => pool.draw(edit frame, current.race))
+    ui.canvas((edit frame) => pool.draw(edit frame, current.race, current.trail))
     ui.column(padding: (1, 0), () => charts(current))
   })
 

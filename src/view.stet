@@ -37,7 +37,7 @@ fn menu(edit game: App) {
   ui.label(" Nothing coasts here, and a stroke that retraces itself gets you nowhere.")
   ui.row(height: :fill, () => {
     ui.column(width: :fixed(28), padding: (1, 1), () => course_list(game))
-    ui.canvas((edit frame) => pool.draw(edit frame, Race.new(game.course())))
+    ui.canvas((edit frame) => pool.draw(edit frame, Race.new(game.course()), []))
   })
 
   ui.label(" {game.course().advice}")
