@@ -1,8 +1,11 @@
 // The game's state, and what the player can do to it. It knows nothing about the screen.
 import ./attempt { Attempt }
+import ./bests { Bests }
 import ./course { Course, courses }
+import ./ghost { Ghost }
 
 pub data App {
+  bests: Bests = Bests.new(),
   selected: Size = 0,
   // This is none in the menu.
   attempt: Attempt? = none,
@@ -15,8 +18,12 @@ pub fn App.move_selection(edit self, places: Int) {
   @selected = (@selected + places).floor_mod(courses.size)
 }
 
-pub fn App.start(edit self) { @attempt = Attempt.new(@course()) }
+pub fn App.start(edit self) {
+  @attempt = Attempt.new(@course(), @bests.on(@course().title).map(best => Ghost.of(best)))
+}
 
 pub fn App.tick(edit self) {
-  if edit @attempt is some(current) { current.tick() }
+  edit current = @attempt else return
+  current.tick()
+  if @bests.offer(current.race) { current.is_new_best = true }
 }

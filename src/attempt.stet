@@ -1,6 +1,7 @@
 // One visit to a course: the race, and the stroke that the player is feeding it.
 import ./course { Course }
 import ./effect { Effect, Skill }
+import ./ghost { Ghost }
 import ./race { Race }
 import ./stroke { Stroke }
 import ./swimmer { Place }
@@ -10,14 +11,19 @@ const trail_length = 600
 
 pub data Attempt {
   race: Race,
+  // The best run as it stood when this attempt began.
+  ghost: Ghost?,
   stroke: Stroke = Stroke.new(),
   // The latest places that the swimmer's center has been.
   trail: List<Place> = [],
   is_paused: Bool = false,
+  is_new_best: Bool = false,
   skills_found: Set<Skill> = Set(),
 }
 
-pub fn Attempt.new(take course: Course) -> Attempt { Attempt { race: Race.new(course) } }
+pub fn Attempt.new(take course: Course, take ghost: Ghost?) -> Attempt {
+  Attempt { race: Race.new(course), ghost }
+}
 
 pub fn Attempt.is_live(self) -> Bool { not @is_paused and not @race.is_finished() }
 
@@ -26,6 +32,7 @@ pub fn Attempt.tick(edit self) {
   move = @stroke.next_move()
   @race.tick(move)
   @extend_trail()
+  if edit @ghost is some(rival) { rival.catch_up(@race.ticks()) }
 
   // A loop counts once the swimmer has got to the end of it.
   if move is not :rest and @race.swimmer.shape == @stroke.planned_shape {

@@ -1,5 +1,4 @@
-import ./notation { moves_of }
-import ./race { Race }
+import ./notation { raced }
 
 // A way round each course, made of a few plain loops, as a player might find it.
 table route(title: Str) -> Str {
@@ -22,12 +21,6 @@ table keys_of(word: Str) -> Str {
   "in" => "dw"
   "C"  => "aassddww"
   else => ""
-}
-
-fn raced(course: Course, keys: Str) -> Race {
-  var run = Race.new(course)
-  for move in moves_of(keys) { run.tick(move) }
-  run
 }
 
 test "every course can be finished within its par" {

@@ -8,6 +8,8 @@ pub const faint = Color.numbered(240)
 pub const success = Color.numbered(120)
 pub const player = Color.numbered(220)
 pub const player_head = Color.numbered(231)
+pub const ghost = Color.numbered(67)
+pub const ghost_head = Color.numbered(153)
 
 // From still honey to the fastest current.
 pub const honey_shades = [

@@ -31,7 +31,7 @@ const arrows: [Char; 8] = ['→', '↗', '↑', '↖', '←', '↙', '↓', '↘
 // `scale` is in dots for each length, and `middle` is the middle of the picture.
 type Camera { focus: Point, scale: F64, middle: Point }
 
-pub fn draw(edit frame: Frame, run: Race, trail: [Place]) {
+pub fn draw(edit frame: Frame, run: Race, trail: [Place], ghost: Swimmer?) {
   size = vec2(F64(frame.columns * dots_across), F64(frame.rows * dots_down))
   (center, extent) = area_of(run.course)
   camera = Camera.new(size, center, extent, run.swimmer.place.point())
@@ -42,6 +42,10 @@ pub fn draw(edit frame: Frame, run: Race, trail: [Place]) {
   draw_specks(edit canvas, camera, run)
   for place in trail { canvas.dot(camera.on_screen(place.point()), palette.trail) }
   draw_gates(edit canvas, camera, run)
+  if ghost is some(rival) {
+    draw_swimmer(edit canvas, camera, rival, palette.ghost, palette.ghost_head)
+  }
+
   draw_swimmer(edit canvas, camera, run.swimmer, palette.player, palette.player_head)
   if run.next_gate() is some(gate) { point_toward(edit canvas, camera, gate.middle()) }
   canvas.paint(edit frame)

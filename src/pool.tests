@@ -4,7 +4,7 @@ import ./notation { moves_of }
 
 fn drawn(run: Race) -> Text {
   var frame = Frame.new((61, 20))
-  draw(edit frame, run, [])
+  draw(edit frame, run, [], none)
   frame.text()
 }
 

@@ -21,7 +21,14 @@ const key_help = " ←→ head  ↑↓ tail  Enter repeat  b undo  Space stop  p
 pub fn show(edit current: Attempt) {
   if current.race.course.is_practice() { practice_heading(current) } else { race_heading(current) }
   ui.row(height: :fill, () => {
-    ui.canvas((edit frame) => pool.draw(edit frame, current.race, current.trail))
+    ui.canvas(
+      (edit frame) => pool.draw(
+        edit frame,
+        current.race,
+        current.trail,
+        current.ghost?.race.swimmer,
+      )
+    )
     ui.column(padding: (1, 0), () => charts(current))
   })
 
@@ -67,6 +74,10 @@ fn race_heading(current: Attempt) {
     ui.label("Gates {run.gates_passed}/{run.course.gates.size}", on_panel(palette.success))
     ui.label(run.ticks().with_noun("tick", "ticks"), on_panel(palette.text, bold: true))
     ui.spacer()
+    if current.ghost is some(rival) {
+      ui.label("Best {rival.moves.size}", on_panel(palette.ghost_head))
+    }
+
     ui.label("Par {run.course.par}", on_panel(palette.muted))
   })
 
@@ -76,6 +87,15 @@ fn race_heading(current: Attempt) {
 fn charts(current: Attempt) {
   upcoming = if current.race.is_finished() { [] } else { current.stroke.upcoming() }
   titled_chart("You", current.race, upcoming, palette.player)
+  if current.ghost is some(rival) {
+    titled_chart("Ghost", rival.race, [], palette.ghost_head)
+  } else {
+    ui.text(
+      "\nThe pen goes across as the head bends, and up and down as the tail does.",
+      on_panel(palette.muted),
+      width: :fixed(chart.columns),
+    )
+  }
 }
 
 fn titled_chart(title: Str, run: Race, upcoming: [Move], ink: Color) {
@@ -104,6 +124,11 @@ fn results(current: Attempt) {
       on_panel(palette.player, bold: true),
     )
     ui.label(compared(ticks, current.race.course.par, "par"))
+    if current.ghost is some(rival) { ui.label(compared(ticks, rival.moves.size, "your ghost")) }
+    if current.is_new_best {
+      ui.label("New best! It returns as the ghost.", on_panel(palette.success, bold: true))
+    }
+
     ui.label("r retry  n next course  Esc menu", on_panel(palette.muted))
   })
 }

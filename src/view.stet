@@ -37,7 +37,7 @@ fn menu(edit game: App) {
   ui.label(" Nothing coasts here, and a stroke that retraces itself gets you nowhere.")
   ui.row(height: :fill, () => {
     ui.column(width: :fixed(28), padding: (1, 1), () => course_list(game))
-    ui.canvas((edit frame) => pool.draw(edit frame, Race.new(game.course()), []))
+    ui.canvas((edit frame) => pool.draw(edit frame, Race.new(game.course()), [], none))
   })
 
   ui.label(" {game.course().advice}")
@@ -49,12 +49,13 @@ fn menu(edit game: App) {
 }
 
 fn course_list(game: App) {
-  ui.label("{"Par".pad_start(19)}", on_panel(palette.muted))
+  ui.label("{"Par".pad_start(20)}{"Best".pad_start(6)}", on_panel(palette.muted))
   for at, entry in courses {
     par = if entry.is_practice() { "" } else { "{entry.par}" }
+    best = if game.bests.on(entry.title) is some(run) { "{run.ticks()}" } else { "" }
     is_selected = at == game.selected
     ui.label(
-      "{if is_selected { "▶" } else { " " }} {entry.title.pad_end(13)}{par.pad_start(4)}",
+      "{if is_selected { "▶" } else { " " }} {entry.title.pad_end(13)}{par.pad_start(5)}{best.pad_start(6)}",
       on_panel(if is_selected { palette.player } else { palette.text }, bold: is_selected),
     )
   }

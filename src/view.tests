@@ -1,6 +1,7 @@
 // A Session runs the view with no terminal.
 
 import ./hinges
+import ./notation { first_crawl }
 
 type Player { game: App = App {}, session: ui.Session = ui.Session.new((80, 24)) }
 
@@ -101,7 +102,7 @@ test "Enter swims the loop again, and b undoes a lap" {
 
 test "the menu goes round the courses, and Esc comes back to it" {
   var player = Player {}
-  expect player.sees(["▶ Practice Pool", "First Crawl   350"])
+  expect player.sees(["▶ Practice Pool", "First Crawl    350"])
   player.press("w\r")
   expect player.sees(["Stirred Pot", "Gates 0/4", "0 ticks"])
   player.press("\x1b")
@@ -133,4 +134,24 @@ test "a race ends with its time, and r or n starts another" {
   (key, title) = each(("r", "First Crawl"), ("n", "Hairpin"))
   player.press(key)
   expect player.sees([title, "Gates 0/", " 0 ticks"])
+}
+
+test "the best run returns as a ghost with its own chart, and waits for the first stroke" {
+  var player = Player.on_course(1)
+  player.press(first_crawl())
+  player.wait(300)
+  expect player.sees(["New best!"]) and not player.sees(["Ghost"])
+  player.press("r")
+  player.wait(30)
+  expect player.sees(["Ghost", "Best 300"]) and not player.sees(["────╯"])
+
+  // The ghost went right and then up, while the player goes only left.
+  player.press("a")
+  player.wait(8)
+  expect player.sees(["●────", "────╯"])
+  player.press("d" + first_crawl())
+  player.wait(400)
+  expect player.sees(["12 slower than your ghost"]) and not player.sees(["New best!"])
+  player.press("\x1b")
+  expect player.sees(["First Crawl    350   300"])
 }
