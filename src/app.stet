@@ -6,6 +6,10 @@ import ./ghost { Ghost }
 
 pub data App {
   bests: Bests = Bests.new(),
+  // The titles of the courses whose best run hasn't been saved yet.
+  unsaved: Set<Text> = Set(),
+  // What went wrong in loading or saving, if anything did.
+  warning: Text = "",
   selected: Size = 0,
   // This is none in the menu.
   attempt: Attempt? = none,
@@ -22,8 +26,13 @@ pub fn App.start(edit self) {
   @attempt = Attempt.new(@course(), @bests.on(@course().title).map(best => Ghost.of(best)))
 }
 
+pub fn App.is_swimming(self) -> Bool { @attempt is some(current) and current.is_live() }
+
 pub fn App.tick(edit self) {
   edit current = @attempt else return
   current.tick()
-  if @bests.offer(current.race) { current.is_new_best = true }
+  if @bests.offer(current.race) {
+    current.is_new_best = true
+    @unsaved.add(current.race.course.title)
+  }
 }

@@ -1,4 +1,5 @@
 // The two hinges: how they're bent, and what they can do in one tick.
+import json { Json }
 
 // A hinge bends one step in a tick. A key bends it by a notch, which is several steps.
 pub const steps_per_notch = 4
@@ -18,6 +19,8 @@ pub table Move | head: Int | tail: Int {
   down         | 0         | -1
   up           | 0         | 1
 }
+
+pub Move is Json
 
 pub table opposite(move: Move) -> Move {
   :rest  => :rest

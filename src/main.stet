@@ -4,9 +4,12 @@
 import cli
 import io
 import screen_io { ScreenIo }
+import system
 import terminal
 import extra/term_ui as ui
 import ./app { App }
+import ./course { courses }
+import ./saves
 import ./view
 
 // Races a jointed swimmer through honey.
@@ -15,14 +18,44 @@ data Options is cli.Cli {}
 // How long the program has to finish after a signal such as SIGTERM.
 const time_to_stop = 5s
 
+const save_interval = 250ms
+
 // Without Alt, a key that's pressed just after Esc isn't lost.
 const screen_options = ui.Options { uses_mouse: false, uses_alt: false }
 
+// The game goes on without a run that can't be loaded.
+fn load_bests(folder: Path, edit app: App) {
+  for course in courses {
+    saved = saves.load(folder, course) catch e {
+      app.warning = "Can't load a best run: {e}"
+      continue
+    }
+
+    if saved is some(run) { _ = app.bests.offer(run) }
+  }
+}
+
+// A run that can't be saved stays in `unsaved`, to be tried again, and doesn't hold up the others.
+fn save_bests(folder: Path, edit app: App) {
+  for title in app.unsaved.keys() {
+    saves.save(folder, app.bests.on(title) else panic("an unsaved run is a best run")) catch e {
+      app.warning = "Can't save your best run: {e}"
+      continue
+    }
+
+    _ = app.unsaved.swap_remove(title)
+    if app.unsaved.is_empty() { app.warning.clear() }
+  }
+}
+
 // Takes over the terminal, runs the view until it ends, and then puts the terminal back.
-fn run_on_screen(edit app: App) -> ui.Ending {
+fn run_on_screen(folder: Path, edit app: App) -> ui.Ending {
   (ending, received) = terminal.full_screen(time_to_stop, screen => with ScreenIo = screen.io() {
     ui.run(edit app, screen_options, (edit draft, edit provider) => with ui.View = edit provider {
       view.show(edit draft)
+      if not draft.unsaved.is_empty() and ui.every("save", save_interval) {
+        save_bests(folder, edit draft)
+      }
     })
   })
 
@@ -33,9 +66,17 @@ fn run_on_screen(edit app: App) -> ui.Ending {
 
 fn main() -> u8 {
   _ = cli.read<Options>("honey") catch e { return cli.report(e) }
+  folder =
+    saves.folder() else return io.report(2, "honey: set HOME or XDG_DATA_HOME, for the best runs")
   var app = App {}
-  ending = run_on_screen(edit app) catch e {
+  load_bests(folder, edit app)
+  ending = run_on_screen(folder, edit app) catch e {
     return io.report(1, "honey: can't use the terminal: {e}")
+  }
+
+  save_bests(folder, edit app)
+  if not app.unsaved.is_empty() {
+    return io.report(1, "honey: {system.unquoted_line(app.warning)}")
   }
 
   match ending {

@@ -1,14 +1,20 @@
 // These tests run the real main on a fake terminal. Time is simulated, so waiting takes no time.
 import sockets { FakeSignals }
-import system { FakeEnv, FakeLog, FakeStdin, FakeStdout }
+import system { FakeDisk, FakeEnv, FakeLog, FakeStdin, FakeStdout }
 import unix { FakeTerminal }
+import ./notation { first_crawl }
 
-with Env = FakeEnv.new(),
+with Env = FakeEnv { vars: Map.of_pairs([("HOME", "/home/bee")]), arguments: [] },
+  Fs, Disk, FileInfo, FileControl = FakeDisk.new(),
   Log = FakeLog.new(),
   Signals = FakeSignals.new(),
   Stdin = FakeStdin { input: [], stays_open: true },
   Stdout, Console = FakeStdout.new(),
   Terminal = FakeTerminal.new()
+
+const saves_folder: Path = "/home/bee/.local/share/racing-through-honey"
+
+fn saved_ticks() -> Size? { saves.load(saves_folder, courses[1])?.ticks() }
 
 test "q quits, and the terminal is put back" {
   // If the q were lost, the program would rightly keep running.
@@ -35,4 +41,41 @@ test "the terminal is put back after SIGTERM" {
 test "it says so if there's no terminal" {
   Terminal.attached = false
   expect main() == 1 and Log.lines.any(line => line.contains("can't use the terminal"))
+}
+
+test "a best run is saved, and is the ghost the next time" {
+  run_as_written()
+  Stdin.after(1s, "s\r" + first_crawl())
+  Stdin.after(15s, "q")
+  expect main() == 0 and saved_ticks() == 300 and not Stdout.out.contains("Ghost")
+  Stdin.after(1s, "s\r")
+  Stdin.after(2s, "q")
+  expect main() == 0 and Stdout.out.contains("Ghost") and Stdout.out.contains("Best 300")
+}
+
+test "a run that ends just before a quit or a signal is saved" {
+  run_as_written()
+  Stdin.after(1s, "s\r" + first_crawl())
+  if each(true, false) { Stdin.after(13100ms, "q") } else { Signals.after(13100ms, :term) }
+  _ = main()
+  expect saved_ticks() == 300
+}
+
+test "it says so if a run can't be saved" {
+  run_as_written()
+  Fs.free_bytes = 0
+  Stdin.after(1s, "s\r" + first_crawl())
+  Stdin.after(15s, "q")
+  expect main() == 1 and Stdout.out.contains("Can't save your best run")
+  expect Log.lines.any(line => line.contains("Can't save your best run"))
+}
+
+test "a damaged file is reported, and the other courses still work" {
+  run_as_written()
+  io.make_folders(saves_folder)
+  io.save("{saves_folder}/hairpin.json", "shopping list")
+  Stdin.after(1s, "s\r" + first_crawl())
+  Stdin.after(15s, "q")
+  expect main() == 0 and Stdout.out.contains(`"hairpin.json" is damaged`)
+  expect saved_ticks() == 300
 }

@@ -6,6 +6,7 @@ pub const text = Color.numbered(223)
 pub const muted = Color.numbered(137)
 pub const faint = Color.numbered(240)
 pub const success = Color.numbered(120)
+pub const warning = Color.numbered(210)
 pub const player = Color.numbered(220)
 pub const player_head = Color.numbered(231)
 pub const ghost = Color.numbered(67)

@@ -19,6 +19,18 @@ pub fn Race.new(take course: Course) -> Race {
   Race { course }
 }
 
+// Returns none unless the hinges can make these moves, and they finish the course with the last
+// one.
+pub fn Race.replayed(take course: Course, moves: [Move]) -> Race? {
+  var run = Race.new(course)
+  for move in moves {
+    if not run.swimmer.shape.allows(move) { return none }
+    run.tick(move)
+  }
+
+  if run.is_finished() and run.ticks() == moves.size { run } else { none }
+}
+
 pub fn Race.ticks(self) -> Size { @moves.size }
 
 pub fn Race.next_gate(self) -> Gate? { @course.gates.get(@gates_passed) }

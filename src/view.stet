@@ -12,12 +12,14 @@ import ./race_view
 pub fn show(edit game: App) {
   ui.column(height: :fill, style: on_panel(palette.text), () => {
     if edit game.attempt is some(current) { race_view.show(edit current) } else { menu(edit game) }
+
+    // A warning would take rows from the pool, so it waits until the swimming stops.
+    if not game.warning.is_empty() and not game.is_swimming() {
+      ui.text(game.warning, on_panel(palette.warning, bold: true))
+    }
   })
 
-  if game.attempt is some(current) and current.is_live() and ui.every("tick", tick_length) {
-    game.tick()
-  }
-
+  if game.is_swimming() and ui.every("tick", tick_length) { game.tick() }
   if game.attempt is not none { leaving_keys(edit game) }
   if ui.is_pressed(:char('q')) { ui.quit() }
 }

@@ -1,0 +1,54 @@
+// Keeps each course's best run in a file of its own.
+//
+// A file holds only the moves. The time comes from swimming them again, so the two can't disagree.
+import io
+import json { Json }
+import settings
+import ./course { Course }
+import ./hinges { Move }
+import ./race { Race }
+
+data SavedRun { moves: List<Move> }
+SavedRun is Json { is_saved = true }
+
+pub type NotARun { file: Text }
+
+pub NotARun is Shown {
+  fn text(self) -> LogLine { "{@file} is damaged, so move it away" }
+}
+
+pub fn folder() -> Path? {
+  settings.path("XDG_DATA_HOME/racing-through-honey")
+    else settings.path("LOCALAPPDATA/racing-through-honey")
+    else settings.path("HOME/.local/share/racing-through-honey")
+}
+
+pub fn load(saves: Path, course: Course) -> Race? {
+  contents = io.read("{saves}/{file_name(course)}") catch io.Error { reason: :missing, .. } {
+    return none
+  }
+
+  decode(contents, course)
+}
+
+// Another game may have saved a faster run since this one started, and then that one stays. A file
+// that can't be understood is left alone too, and this fails.
+pub fn save(saves: Path, run: Race) {
+  require run.is_finished()
+
+  io.make_folders(saves)
+  io.update("{saves}/{file_name(run.course)}", contents => {
+    if contents is some(saved) and decode(saved, run.course).ticks() <= run.ticks() {
+      return copy saved
+    }
+
+    json.encode(SavedRun { moves: run.moves }).into_bytes()
+  })
+}
+
+fn file_name(course: Course) -> Text { "{course.title.lower_ascii().replace(" ", "-")}.json" }
+
+fn decode(contents: [u8], course: Course) -> Race {
+  saved = json.decode_saved<SavedRun>(contents) catch _ { fail NotARun { file: file_name(course) } }
+  Race.replayed(course, saved.moves) else fail NotARun { file: file_name(course) }
+}
