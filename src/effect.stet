@@ -7,8 +7,8 @@ pub data Effect { ahead: F64, left: F64, turn: F64 }
 
 pub table Skill | title: Str | hint: Str {
   crawl         | "Crawl"    | "Draw a loop around the middle of the chart: try → ↑ ← ← ↓ ↓ → → ↑"
-  turn          | "Turn"     | "Now turn: loop in a corner where the swimmer curls up like a C."
-  slide         | "Slide"    | "Now slide: draw a figure of eight through the two S-shaped corners."
+  turn          | "Turn"     | "Now turn: loop in the top right or bottom left, where the swimmer curls up."
+  slide         | "Slide"    | "Now slide: draw a figure of eight from the top left to the bottom right."
 }
 
 // The swimmer begins the lap in this shape.
@@ -24,7 +24,7 @@ pub fn Effect.of(shape: Shape, notches: [Move]) -> Effect {
 pub fn Effect.skill(self) -> Skill? {
   if @turn.abs() >= 15.0 { return :turn }
   if @ahead >= 0.2 and @left.abs() <= @ahead / 2.0 { return :crawl }
-  if @left.abs() >= 0.06 and @ahead.abs() <= @left.abs() / 2.0 { return :slide }
+  if @left.abs() >= 0.03 and @ahead.abs() <= @left.abs() / 2.0 { return :slide }
   none
 }
 

@@ -22,16 +22,17 @@ pub fn Stroke.plan(edit self, notch: Move) {
   @planned_shape = after_notch(@planned_shape, notch)
 }
 
-// The notches since the pen was last at the point where the plan ends.
+// The notches since the pen was last at the point where the plan ends. If those are the second lobe
+// of a figure of eight that crosses itself there, it's both lobes.
 pub fn Stroke.latest_loop(self) -> List<Move>? {
   recent = @notches.last_items(remembered_notches)
-  var shape = @planned_shape
-  for at, notch in reverse recent {
-    shape = after_notch(shape, hinges.opposite(notch))
-    if shape == @planned_shape { return copy recent[at..] }
+  start = try loop_start(recent)
+  if loop_start(recent[..start]) is some(earlier)
+      and make_an_eight(recent[earlier..start], recent[start..]) {
+    return copy recent[earlier..]
   }
 
-  none
+  copy recent[start..]
 }
 
 // Plans another lap of the latest loop, unless more than a lap is waiting already. So holding the
@@ -75,4 +76,39 @@ fn after_notch(shape: Shape, notch: Move) -> Shape {
     head: shape.head + notch.head * steps_per_notch,
     tail: shape.tail + notch.tail * steps_per_notch,
   }
+}
+
+// Where the shortest closed loop at the end of these notches begins.
+fn loop_start(notches: [Move]) -> Size? {
+  var across = 0, up = 0
+  for at, notch in reverse notches {
+    across += notch.head
+    up += notch.tail
+    if across == 0 and up == 0 { return at }
+  }
+
+  none
+}
+
+// Two loops from one point make an eight if they go opposite ways round, and meet nowhere else.
+fn make_an_eight(first: [Move], second: [Move]) -> Bool {
+  area(first) * area(second) < 0
+    and Set.of(points(first)).intersection(Set.of(points(second))).size == 1
+}
+
+// Above zero if the loop goes counterclockwise.
+fn area(lap: [Move]) -> Int {
+  var total = 0
+  for at, (across, _) in points(lap) { total += across * lap[at].tail }
+  total
+}
+
+// Where the pen is after each notch, counted from where it began.
+fn points(lap: [Move]) -> List<(Int, Int)> {
+  var across = 0, up = 0
+  lap.map(notch => {
+    across += notch.head
+    up += notch.tail
+    (across, up)
+  })
 }

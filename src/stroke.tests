@@ -31,9 +31,14 @@ test "a loop is what's been drawn since the pen was last at the same point" {
   expect planned(notches_of("da")).latest_loop() == notches_of("da")
 }
 
-test "a figure of eight is one loop, unless it ends where it crosses itself" {
-  expect planned(notches_of("sdwaawds")).latest_loop() == notches_of("awds")
+test "a figure of eight is one loop, even if it ends where it crosses itself" {
+  expect planned(notches_of("sdwaawds")).latest_loop() == notches_of("sdwaawds")
   expect planned(notches_of("sdwaawdss")).latest_loop() == notches_of("dwaawdss")
+}
+
+test "two loops aren't an eight if they go the same way round, or overlap" {
+  expect planned(notches_of("dwasasdw")).latest_loop() == notches_of("asdw")
+  expect planned(notches_of("dwaswdsa")).latest_loop() == notches_of("wdsa")
 }
 
 test "a loop that has faded from the chart is forgotten" {

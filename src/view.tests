@@ -155,3 +155,13 @@ test "the best run returns as a ghost with its own chart, and waits for the firs
   player.press("\x1b")
   expect player.sees(["First Crawl    350   300"])
 }
+
+test "the loops that the hints describe find all three skills" {
+  var player = Player.on_course(0)
+  for keys in ["dwaassddwa", each("ddwwaass", "ssaawwdd"), each("aawwddssssddwwaa", "awdssdwa")] {
+    player.press(keys)
+    player.wait(4 * keys.size)
+  }
+
+  expect player.sees(["✓ Crawl", "✓ Turn", "✓ Slide", "You've found all three"])
+}
