@@ -6,6 +6,7 @@ import extra/tui { Color, Frame }
 import ./course { Course }
 import ./current { flow_at }
 import ./drag { Point }
+import ./gate { Gate }
 import ./palette
 import ./picture { Picture, along_line, dots_across, dots_down, over_disc, whole }
 import ./race { Race }
@@ -41,13 +42,19 @@ pub fn draw(edit frame: Frame, run: Race, trail: [Place], ghost: Swimmer?) {
 
   draw_specks(edit canvas, camera, run)
   for place in trail { canvas.dot(camera.on_screen(place.point()), palette.trail) }
-  draw_gates(edit canvas, camera, run)
+  draw_gate_lines(edit canvas, camera, run)
   if ghost is some(rival) {
     draw_swimmer(edit canvas, camera, rival, palette.ghost, palette.ghost_head)
   }
 
   draw_swimmer(edit canvas, camera, run.swimmer, palette.player, palette.player_head)
-  if run.next_gate() is some(gate) { point_toward(edit canvas, camera, gate.middle()) }
+  draw_posts(edit canvas, camera, run)
+  if run.next_gate() is some(gate) {
+    // It's the center that has to go through, and that's off the body when the swimmer is curled.
+    canvas.glyph(camera.on_screen(run.swimmer.place.point()), '◆', palette.success)
+    point_toward(edit canvas, camera, gate.middle())
+  }
+
   canvas.paint(edit frame)
 }
 
@@ -75,6 +82,10 @@ fn Camera.new(size: Point, center: Point, extent: Point, swimmer: Point) -> Came
 fn Camera.on_screen(self, point: Point) -> Point { @middle + flipped(point - @focus) * @scale }
 
 fn Camera.in_pool(self, dot: Point) -> Point { @focus + flipped(dot - @middle) / @scale }
+
+fn Camera.posts(self, gate: Gate) -> [Point; 2] {
+  [@on_screen(gate.post.point()), @on_screen(gate.other_post.point())]
+}
 
 // The pool's y goes up, and the screen's goes down.
 fn flipped(point: Point) -> Point { vec2(point.x, -point.y) }
@@ -108,24 +119,27 @@ fn draw_specks(edit canvas: Picture, camera: Camera, run: Race) {
   }
 }
 
-// A gate's posts show its number until it's passed, and the next gate has a solid line.
-fn draw_gates(edit canvas: Picture, camera: Camera, run: Race) {
+// The next gate has a solid line, and those after it have dotted ones.
+fn draw_gate_lines(edit canvas: Picture, camera: Camera, run: Race) {
   for at, gate in run.course.gates {
-    posts = [camera.on_screen(gate.post.point()), camera.on_screen(gate.other_post.point())]
-    if at < run.gates_passed {
-      for post in posts { canvas.glyph(post, '✓', palette.muted) }
-      continue
-    }
-
-    (ink, spacing) = if at == run.gates_passed {
-      (palette.success, 0.5)
-    } else {
-      (palette.later_gate, 3.0)
-    }
-
-    along_line(posts[0], posts[1], spacing, (dot, _) => canvas.dot(dot, ink))
-    for post in posts { canvas.label(post, "{at + 1}", ink) }
+    if at < run.gates_passed { continue }
+    [post, other_post] = camera.posts(gate)
+    spacing = if at == run.gates_passed { 0.5 } else { 3.0 }
+    along_line(post, other_post, spacing, (dot, _) => canvas.dot(dot, gate_color(run, at)))
   }
+}
+
+// A gate's posts show its number until it's passed.
+fn draw_posts(edit canvas: Picture, camera: Camera, run: Race) {
+  for at, gate in run.course.gates {
+    mark = if at < run.gates_passed { "✓" } else { "{at + 1}" }
+    for post in camera.posts(gate) { canvas.label(post, mark, gate_color(run, at)) }
+  }
+}
+
+fn gate_color(run: Race, at: Size) -> Color {
+  if at < run.gates_passed { return palette.muted }
+  if at == run.gates_passed { palette.success } else { palette.later_gate }
 }
 
 // Puts an arrow at the edge of the picture if `target` is out of sight.

@@ -1,5 +1,4 @@
 import ./course { courses }
-import ./gate { Gate }
 import ./notation { moves_of }
 
 fn drawn(run: Race) -> Text {

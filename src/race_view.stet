@@ -21,14 +21,8 @@ const key_help = " ←→ head  ↑↓ tail  Enter repeat  b undo  Space stop  p
 pub fn show(edit current: Attempt) {
   if current.race.course.is_practice() { practice_heading(current) } else { race_heading(current) }
   ui.row(height: :fill, () => {
-    ui.canvas(
-      (edit frame) => pool.draw(
-        edit frame,
-        current.race,
-        current.trail,
-        current.ghost?.race.swimmer,
-      )
-    )
+    ghost = current.ghost?.race.swimmer
+    ui.canvas((edit frame) => pool.draw(edit frame, current.race, current.trail, ghost))
     ui.column(padding: (1, 0), () => charts(current))
   })
 
@@ -36,7 +30,6 @@ pub fn show(edit current: Attempt) {
   ui.label(key_help, on_panel(palette.muted))
 
   if current.race.is_finished() { return results(current) }
-  if current.is_paused { notice("Paused", () => ui.label("p carry on")) }
   if ui.is_pressed(:char('p')) { current.is_paused = not current.is_paused }
   if current.is_live() { stroke_keys(edit current) }
 }
@@ -106,10 +99,15 @@ fn titled_chart(title: Str, run: Race, upcoming: [Move], ink: Color) {
 }
 
 fn loop_line(current: Attempt) {
-  if current.loop_effect() is some(lap) {
+  if current.is_paused {
+    ui.label(" Paused. Press p to carry on.", on_panel(palette.success, bold: true))
+  } else if current.loop_effect() is some(lap) {
     ui.label(" This loop: {lap.describe()}", on_panel(palette.player))
   } else if current.race.ticks() == 0 and not current.race.course.is_practice() {
-    ui.label(" The clock starts at your first stroke.", on_panel(palette.muted))
+    ui.label(
+      " Take the ◆ through each gate in order. The clock starts at your first stroke.",
+      on_panel(palette.muted),
+    )
   } else {
     ui.label(" Bring the pen back to a point on its line to close a loop.", on_panel(palette.muted))
   }

@@ -165,3 +165,21 @@ test "the loops that the hints describe find all three skills" {
 
   expect player.sees(["✓ Crawl", "✓ Turn", "✓ Slide", "You've found all three"])
 }
+
+type Step = key(u8) | wait(u8) | resize(u8, u8)
+
+test "any keys at any size leave the game running" (place: u8, steps: List<Step>) {
+  keys = "wasdwasd\r\rb prn\x1b"
+  var player = Player.on_course(place % courses.size)
+  for step in steps.first_items(30) {
+    match step {
+      :key(choice) => player.press("{Char(keys[choice % keys.size])}")
+      :wait(ticks) => player.wait(ticks % 6)
+      :resize(columns, rows) => player.session.resize((columns % 100, rows % 30))
+    }
+  }
+
+  player.session.resize((80, 24))
+  player.press("\x1b")
+  expect player.sees(["RACING THROUGH HONEY"])
+}
