@@ -5,3 +5,6 @@ limits src/main.stet
   may run nothing
   may edit $XDG_DATA_HOME/racing-through-honey, $LOCALAPPDATA/racing-through-honey, $HOME/.local/share/racing-through-honey
   only src/saves may use files
+
+limits test/run.stet
+  only test/run may use files

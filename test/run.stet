@@ -1,27 +1,35 @@
-// Types into the built program, PROGRAM, on a terminal of its own, and checks what it draws.
-//
-// Keep this to starting, a key or two and quitting. Test whole screens with a ui.Session.
+// Plays the built program, PROGRAM, on a terminal of its own, and checks what it draws.
 import exec
+import io
 import net
 import settings
 import tasks
 import extra/tui
 
+const sidestep_file: Path = "data/racing-through-honey/sidestep.json"
+
 // Plays the program's output on `screen`, which is a terminal emulator, until that shows `text`.
 fn wait_for(terminal: net.Conn, edit screen: tui.Pane, text: Str) {
+  deadline = Clock.monotonic() + 50s
   while not screen.frame(0).text().contains(text) {
     output = tasks.limit_waits(10s, () => terminal.next()) catch _ { none }
-    _ = screen.push(output else panic("it didn't show {text}, but {screen.frame(0).text()}"))
+    if output is some(bytes) and Clock.monotonic() < deadline {
+      _ = screen.push(bytes)
+    } else {
+      panic("it didn't show {text}, but {screen.frame(0).text()}")
+    }
   }
 }
 
-fn main() {
+// Starts the game, types each group of keys and waits for the text beside it, and then quits.
+fn play(steps: [(Str, Str)]) {
   program = settings.program("PROGRAM") else panic("PROGRAM isn't set")
   options = exec.Start {
     input: :terminal,
     output: :terminal,
     rows: 24,
     columns: 80,
+    settings: [exec.EnvVar { name: "XDG_DATA_HOME", value: "data" }],
     input_permit: exec.any_input(),
   }
 
@@ -29,11 +37,26 @@ fn main() {
   terminal = Exec.stream(child, :input) else panic("it has no terminal")
   var screen = tui.Pane.new(80, 24, 0)
   wait_for(terminal, edit screen, "RACING THROUGH HONEY")
-  terminal.add("\rd".bytes)
-  wait_for(terminal, edit screen, "────●")
+  for (keys, text) in steps {
+    terminal.add(keys.bytes)
+    wait_for(terminal, edit screen, text)
+  }
+
   terminal.add("q".bytes)
 
   // Read to the end, since it can't end while the terminal's buffer is full.
   while tasks.limit_waits(10s, () => terminal.next()) is not none {}
   if not exec.wait_for_end(child) is :exited(0) { panic("it didn't end cleanly") }
+}
+
+fn main() {
+  // A race is finished, and its ghost is there when the game is started again.
+  play([("sss\rssaawwddddwwaassddwwaassaassddwwddwwaass", "New best!")])
+  play([("sss\r", "Ghost"), ("da", "gets nowhere")])
+
+  // The same run with a million ticks of rest in it, which is eleven hours, still loads.
+  saved = io.read_text(sidestep_file)
+  (first_move, some(others)) = saved.cut(',') else panic("the run has several moves")
+  io.save(sidestep_file, "{first_move},{`"rest",`.repeat(1_000_000)}{others}")
+  play([("sss\r", "Best 1000"), ("da", "gets nowhere")])
 }
