@@ -4,6 +4,8 @@
 - **How much more does a part drag broadside than edge-on?** The spec doesn't say. A plain rod gives
   at most 2 to 1, and then a good loop gains an eighth of a part's length, which is no race. The
   parts here are finned paddles, at 8 to 1.
+- **Should a gate count from either side?** The spec says only that gates count in order. Here
+  either direction counts, so a swimmer that has missed one can come back through it.
 
 ## Rules that must always hold
 1. In still honey, I stop the instant my hinges stop.
@@ -14,3 +16,23 @@
 5. My time is the whole number of ticks from my first stroke to the last gate.
 6. The ghost swims exactly my best run, and a slower run never replaces it.
 7. Every course can be finished, and none by just drifting.
+
+## Other rules
+- A notch is 45 degrees and takes 4 ticks. A hinge bends two notches each way, and a key that would
+  take it further does nothing. The hinges move one at a time, in the order that keys were typed.
+- Space lets the notch that's under way finish.
+- A loop is what the pen has drawn since it was last at the same point, if that's within 24 notches.
+  The two lobes of a figure of eight are one loop.
+- Enter does nothing while more than one lap is waiting, so holding it doesn't pile up laps.
+- A loop's description is of one lap in still honey, and leaves out any current.
+- Practice ticks off a turn at 15 degrees a lap. Otherwise a crawl takes 0.2 lengths ahead and a
+  slide 0.03 sideways, with at most half as much in the other direction.
+- There are no walls, and posts don't block the swimmer. If the next gate is out of sight, an arrow
+  points to it. Missing a gate has no penalty but the time to go back.
+- Currents and the ghost wait for the first stroke, and stop in a pause and at the finish.
+- If the computer falls behind, the game slows down, and no tick is skipped.
+- In a tie, the earlier run stays the best.
+- A saved run that's damaged, or no longer finishes its course, is reported and left alone. That
+  course's new best can't be saved until the file is moved away.
+- A save that fails is reported and tried again. If it still fails at the end, the exit code is 1.
+- With nowhere to keep best runs, as when HOME isn't set, the game says so and doesn't start.
