@@ -79,3 +79,8 @@ test "a damaged file is reported, and the other courses still work" {
   expect main() == 0 and Stdout.out.contains(`"hairpin.json" is damaged`)
   expect saved_ticks() == 300
 }
+
+test "it says so if there's nowhere to keep the best runs" {
+  Env.vars = Map()
+  expect main() == 2 and Log.lines.any(line => line.contains("set HOME"))
+}
