@@ -1,6 +1,10 @@
 # Notes
 
 ## Open questions
+- **Should Stirred Pot end somewhere that its swirl can't reach?** The swirl draws some bent shapes
+  into its eye, so `w` and a wait of 15 minutes used to finish it, against rule 7. Moving the last
+  gate would spoil every saved run of the course, so a race that only drifts is called off instead.
+  A player who keeps flapping can still be carried home, in a quarter of an hour or so.
 - **How much more does a part drag broadside than edge-on?** The spec doesn't say. A plain rod gives
   at most 2 to 1, and then a good loop gains an eighth of a part's length, which is no race. The
   parts here are finned paddles, at 8 to 1.
@@ -30,6 +34,8 @@
 - There are no walls, and posts don't block the swimmer. If the next gate is out of sight, an arrow
   points to it. Missing a gate has no penalty but the time to go back.
 - Currents and the ghost wait for the first stroke, and stop in a pause and at the finish.
+- On a course with currents, a race is called off once the hinges have rested for three minutes on
+  the clock. It gets no time. A saved run with a longer rest in it still loads.
 - If the computer falls behind, the game slows down, and no tick is skipped.
 - In a tie, the earlier run stays the best.
 - A saved run that's damaged, or no longer finishes its course, is reported and left alone. That

@@ -124,6 +124,20 @@ test "a pause stops the clock and the current, and takes no strokes" {
     and player.race().swimmer.shape == hinges.Shape { head: 4, tail: 4 }
 }
 
+test "a race that's been called off says so, and only a retry swims again" {
+  var player = Player.on_course(6)
+  player.press("w")
+  for _ in 0..4503 { player.game.tick() }
+  expect not player.sees(["Called off"])
+  player.wait(1)
+  player.press("ppd")
+  player.wait(10)
+  expect player.sees(["Called off", "4,504 ticks"])
+  player.press("rd")
+  player.wait(10)
+  expect player.sees([" 10 ticks"]) and not player.sees(["Called off"])
+}
+
 test "a race ends with its time, and r or n starts another" {
   var player = Player.on_course(1)
   player.wait(20)

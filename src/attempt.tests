@@ -1,0 +1,78 @@
+import ./course { courses }
+import ./notation { moves_of, notches_of, raced }
+
+const stirred_pot = 6
+
+fn Attempt.press(edit self, keys: Str) {
+  for notch in notches_of(keys) { @stroke.plan(notch) }
+}
+
+fn Attempt.wait(edit self, ticks: Int) {
+  for _ in 0..ticks { @tick() }
+}
+
+// Every way to bend the hinges without bending either of them back. These reach every shape that
+// the hinges can rest in, apart from the straight one.
+fn ways_to_bend(keys: Str = "") -> List<Text> {
+  var ways = List<Text>()
+  for (key, back) in [("a", "d"), ("d", "a"), ("s", "w"), ("w", "s")] {
+    if keys.contains(back) or keys.count(key) == 2 { continue }
+    ways.push(keys + key)
+    ways.append(ways_to_bend(keys + key))
+  }
+
+  ways
+}
+
+expect Set.of(ways_to_bend().map(keys => raced(courses[0], keys).swimmer.shape)).size == 24
+
+test "no course is finished by taking any shape and drifting for as long as the game allows" {
+  course = courses[each(0..courses.size)]
+  for keys in ways_to_bend() + ["da", "ad", "ws", "sw"] {
+    var attempt = Attempt.new(course, none)
+    attempt.press(keys)
+    attempt.wait(4 * keys.size)
+
+    // With no currents, it's proved that a rest of any length changes nothing.
+    if not course.currents.is_empty() {
+      attempt.wait(max_drift_ticks)
+      expect attempt.is_called_off()
+    }
+
+    expect not attempt.race.is_finished()
+  }
+}
+
+test "one key and a quarter of an hour doesn't finish Stirred Pot" {
+  var attempt = Attempt.new(courses[stirred_pot], none)
+  attempt.press("w")
+  attempt.wait(25_000)
+  expect not attempt.race.is_finished() and attempt.race.ticks() == 4504
+}
+
+test "a run that drifted home before there was a limit still loads" {
+  run = raced(courses[stirred_pot], "w" + ".".repeat(6000))
+  expect run.ticks() == 22_263 and Race.replayed(run.course, run.moves) == run
+}
+
+test "there's time to ride the swirl round, and each stroke starts the limit again" {
+  var attempt = Attempt.new(courses[stirred_pot], none)
+  attempt.press("da")
+  attempt.wait(4507)
+  expect attempt.race.gates_passed == 3
+  attempt.press("d")
+  attempt.wait(4503)
+  expect attempt.is_live()
+}
+
+test "there's no limit on a rest before the first stroke, in a pause or in still honey" {
+  (place, keys, is_paused) =
+    each((stirred_pot, "", false), (stirred_pot, "w", true), (1, "w", false))
+  var attempt = Attempt.new(courses[place], none)
+  attempt.press(keys)
+  attempt.wait(10)
+  attempt.is_paused = is_paused
+  attempt.wait(5000)
+  attempt.is_paused = false
+  expect attempt.is_live()
+}
