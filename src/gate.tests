@@ -15,6 +15,13 @@ test "stopping exactly on the line on the way through counts once" {
   expect crosses(start, (10, 0)) != crosses((10, 0), end)
 }
 
+test "a slanted gate isn't crossed by a move that passes just outside a post" {
+  slanted = Gate { post: Place { x: 0, y: 0 }, other_post: Place { x: 10, y: 10 } }
+  expect slanted.is_crossed(Place { x: 8, y: 12 }, Place { x: 12, y: 8 })
+  expect not slanted.is_crossed(Place { x: 9, y: 12 }, Place { x: 12, y: 9 })
+  expect not slanted.is_crossed(Place { x: 1, y: -2 }, Place { x: -2, y: 1 })
+}
+
 type Near = Int where -6 <= it <= 6
 
 test "it agrees with solving for where the two lines meet" (numbers: [Near; 8]) {
