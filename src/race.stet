@@ -1,5 +1,8 @@
 // One run of a course: the swimmer, the gates that it has passed, and the clock.
+part race_proofs
+
 import ./course { Course }
+import ./current { Current }
 import ./gate { Gate }
 import ./hinges { Move }
 import ./swimmer { Swimmer }
@@ -13,8 +16,14 @@ pub type Race {
 }
   claim @gates_passed <= @course.gates.size
 
+  // A race is just what its moves make of its course, so they're all that a replay needs.
+  claim is_run(@course, @moves)
+  claim @swimmer == swimmer_after(@course, @moves)
+  claim @gates_passed == gates_after(@course, @moves)
+
 pub fn Race.new(take course: Course) -> Race {
   claim result.gates_passed == 0 and result.ticks() == 0
+  claim identical(result.course, course) and result.swimmer == Swimmer {}
 
   Race { course }
 }
@@ -22,8 +31,17 @@ pub fn Race.new(take course: Course) -> Race {
 // Returns none unless the hinges can make these moves, and they finish the course with the last
 // one.
 pub fn Race.replayed(take course: Course, moves: [Move]) -> Race? {
+  claim (result is not none) == (is_run(course, moves) and finishes(course, moves))
+  claim if result is some(run) {
+    identical(run.course, course) and run.moves == moves and run.is_finished()
+  }
+
   var run = Race.new(course)
-  for move in moves {
+  for at, move in moves {
+    invariant identical(run.course, old course) and run.moves.size <= at
+    invariant (run.moves.size == at) == is_run(old course, moves[..at])
+    invariant if run.moves.size == at { run.moves == moves[..at] }
+
     if not run.swimmer.shape.allows(move) { return none }
     run.tick(move)
   }
@@ -70,7 +88,24 @@ pub fn Race.tick(edit self, move: Move) {
 
   if @is_finished() or (@moves.is_empty() and move is :rest) { return }
   from = @swimmer.place
-  @swimmer = @swimmer.flexed(move).drifted(@course.currents)
+  ahead = @next_gate()
+  @swimmer = stepped(@swimmer, move, @course.currents) else panic("the hinges allow it")
   @moves.push(move)
-  if @next_gate() is some(gate) and gate.is_crossed(from, @swimmer.place) { @gates_passed += 1 }
+  prove @moves[..@moves.size - 1] == before.moves
+  proof one_more(before.course, before.moves, move)
+  prove stepped(before.swimmer, move, before.course.currents) == @swimmer
+  prove stepped(swimmer_after(before.course, before.moves), move, before.course.currents)
+    == @swimmer
+  prove swimmer_after(before.course, before.moves + [move]) == @swimmer
+  prove swimmer_after(@course, @moves) == @swimmer
+  if ahead is some(gate) and gate.is_crossed(from, @swimmer.place) { @gates_passed += 1 }
+}
+
+// Returns none if the hinges can't make the move. The result is optional so that a proof can call
+// this on any moves.
+fn stepped(swimmer: Swimmer, move: Move, currents: [Current]) -> Swimmer? {
+  claim (result is not none) == swimmer.shape.allows(move)
+  claim if result is some(next) { next == swimmer.flexed(move).drifted(currents) }
+
+  if swimmer.shape.allows(move) { swimmer.flexed(move).drifted(currents) } else { none }
 }

@@ -1,0 +1,56 @@
+// What a list of moves makes of a course, for the claims about races.
+part of race
+
+spec fn swimmer_after(course: Course, moves: [Move]) -> Swimmer {
+  last = moves.last() else return Swimmer {}
+  before = swimmer_after(course, moves[..moves.size - 1])
+  stepped(before, last, course.currents) else before
+}
+
+// A gate is passed by a tick that crosses it, once all those before it have been passed.
+spec fn gates_after(course: Course, moves: [Move]) -> Int {
+  if moves.size == 0 { return 0 }
+  earlier = moves[..moves.size - 1]
+  passed = gates_after(course, earlier)
+  gate = course.gates.get(passed) else return passed
+  from = swimmer_after(course, earlier).place
+  if gate.is_crossed(from, swimmer_after(course, moves).place) { passed + 1 } else { passed }
+}
+
+spec fn finishes(course: Course, moves: [Move]) -> Bool {
+  0 < gates_after(course, moves) and gates_after(course, moves) == course.gates.size
+}
+
+// The moves begin with a stroke, the hinges can make them all, and none comes after the finish.
+spec fn is_run(course: Course, moves: [Move]) -> Bool {
+  last = moves.last() else return true
+  earlier = moves[..moves.size - 1]
+  is_run(course, earlier)
+    and (earlier.size > 0 or last is not :rest)
+    and swimmer_after(course, earlier).shape.allows(last)
+    and not finishes(course, earlier)
+}
+
+// So a replay of a race is in the same place as the race was, with the same gates passed.
+pub proof fn same_moves_same_race(one: Race, other: Race) {
+  require identical(one.course, other.course), one.moves == other.moves
+
+  claim identical(one, other)
+}
+
+// So a run that's been saved is never refused for its moves, and comes back as it was.
+pub proof fn finished_run_replays(run: Race) {
+  require run.is_finished()
+
+  claim if Race.replayed(run.course, run.moves) returns replay {
+    replay is some(again) and identical(again, run)
+  }
+}
+
+proof fn one_more(course: Course, moves: [Move], move: Move) {
+  spec before = swimmer_after(course, moves)
+  claim swimmer_after(course, moves + [move])
+    == (stepped(before, move, course.currents) else before)
+
+  prove (moves + [move])[..moves.size] == moves
+}
