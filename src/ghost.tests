@@ -1,4 +1,5 @@
 import ./course { courses }
+import ./hinges { Move }
 
 test "at every tick, the ghost is where the run was" (tries: List<(Move, u8)>) {
   var run = Race.new(courses[each(0..courses.size)]), history = List<Race>()

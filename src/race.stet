@@ -91,13 +91,7 @@ pub fn Race.tick(edit self, move: Move) {
   ahead = @next_gate()
   @swimmer = stepped(@swimmer, move, @course.currents) else panic("the hinges allow it")
   @moves.push(move)
-  prove @moves[..@moves.size - 1] == before.moves
-  proof one_more(before.course, before.moves, move)
-  prove stepped(before.swimmer, move, before.course.currents) == @swimmer
-  prove stepped(swimmer_after(before.course, before.moves), move, before.course.currents)
-    == @swimmer
-  prove swimmer_after(before.course, before.moves + [move]) == @swimmer
-  prove swimmer_after(@course, @moves) == @swimmer
+  proof one_more(before.course, before.moves, move, before.swimmer, @swimmer)
   if ahead is some(gate) and gate.is_crossed(from, @swimmer.place) { @gates_passed += 1 }
 }
 

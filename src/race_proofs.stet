@@ -47,10 +47,28 @@ pub proof fn finished_run_replays(run: Race) {
   }
 }
 
-proof fn one_more(course: Course, moves: [Move], move: Move) {
-  spec before = swimmer_after(course, moves)
-  claim swimmer_after(course, moves + [move])
-    == (stepped(before, move, course.currents) else before)
+// A replay that's partway through a run is still on the clock, and can make the run's next move.
+pub proof fn can_follow(replay: Race, run: Race) {
+  require identical(replay.course, run.course)
+  require replay.moves.is_prefix_of(run.moves), replay.moves.size < run.moves.size
 
-  prove (moves + [move])[..moves.size] == moves
+  spec next = run.moves[replay.moves.size]
+  claim not replay.is_finished() and replay.swimmer.shape.allows(next)
+  claim replay.moves.size > 0 or next is not :rest
+
+  every_start_is_a_run(run.course, run.moves, replay.moves.size + 1)
+  prove run.moves[..replay.moves.size + 1][..replay.moves.size] == replay.moves
+}
+
+proof fn every_start_is_a_run(course: Course, moves: [Move], ticks: Int) {
+  require is_run(course, moves), 0 <= ticks <= moves.size
+
+  claim is_run(course, moves[..ticks])
+}
+
+proof fn one_more(course: Course, moves: [Move], move: Move, from: Swimmer, to: Swimmer) {
+  require from == swimmer_after(course, moves), stepped(from, move, course.currents) == to
+
+  claim swimmer_after(course, moves + [move]) == to
+  claim (moves + [move])[..moves.size] == moves
 }

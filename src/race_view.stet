@@ -69,7 +69,7 @@ fn race_heading(current: Attempt) {
     ui.label(run.ticks().with_noun("tick", "ticks"), on_panel(palette.text, bold: true))
     ui.spacer()
     if current.ghost is some(rival) {
-      ui.label("Best {rival.moves.size}", on_panel(palette.ghost_head))
+      ui.label("Best {rival.run.ticks()}", on_panel(palette.ghost_head))
     }
 
     ui.label("Par {run.course.par}", on_panel(palette.muted))
@@ -123,7 +123,7 @@ fn results(current: Attempt) {
       on_panel(palette.player, bold: true),
     )
     ui.label(compared(ticks, current.race.course.par, "par"))
-    if current.ghost is some(rival) { ui.label(compared(ticks, rival.moves.size, "your ghost")) }
+    if current.ghost is some(rival) { ui.label(compared(ticks, rival.run.ticks(), "your ghost")) }
     if current.is_new_best {
       ui.label("New best! It returns as the ghost.", on_panel(palette.success, bold: true))
     }
