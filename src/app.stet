@@ -2,7 +2,6 @@
 import ./attempt { Attempt }
 import ./bests { Bests }
 import ./course { Course, courses }
-import ./ghost { Ghost }
 
 pub data App {
   bests: Bests = Bests.new(),
@@ -23,7 +22,7 @@ pub fn App.move_selection(edit self, places: Int) {
 }
 
 pub fn App.start(edit self) {
-  @attempt = Attempt.new(@course(), @bests.on(@course().title).map(best => Ghost.of(best)))
+  @attempt = Attempt.new(@course(), @bests.on(@course().title))
 }
 
 pub fn App.is_swimming(self) -> Bool { @attempt is some(current) and current.is_live() }

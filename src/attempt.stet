@@ -2,6 +2,7 @@
 import ./course { Course }
 import ./effect { Effect, Skill }
 import ./ghost { Ghost }
+import ./hinges { Move }
 import ./race { Race }
 import ./stroke { Stroke }
 import ./swimmer { Place }
@@ -14,22 +15,37 @@ const trail_length = 600
 // of Race, where it would spoil any saved run that has a longer rest in it.
 pub const max_drift_ticks = 4500
 
-pub data Attempt {
-  race: Race,
+pub type Attempt {
+  pub readonly race: Race,
   // The best run as it stood when this attempt began.
-  ghost: Ghost?,
-  stroke: Stroke = Stroke.new(),
+  pub readonly ghost: Ghost?,
+  pub stroke: Stroke = Stroke.new(),
   // The latest places that the swimmer's center has been.
-  trail: List<Place> = [],
+  pub readonly trail: List<Place> = [],
   // The ticks on the clock since the hinges last moved.
-  ticks_at_rest: Size = 0,
-  is_paused: Bool = false,
-  is_new_best: Bool = false,
-  skills_found: Set<Skill> = Set(),
+  pub readonly ticks_at_rest: Size = 0,
+  pub is_paused: Bool = false,
+  pub is_new_best: Bool = false,
+  pub readonly skills_found: Set<Skill> = Set(),
+}
+  // The ghost is level with the player's clock, or else waiting at the end of its run.
+  claim if @ghost is some(rival) {
+    rival.race.moves.size == min(@race.moves.size, rival.run.moves.size)
+  }
+
+  // No race in currents ever drifts for longer than the limit.
+  claim @ticks_at_rest == closing_rests(@race.moves)
+  claim @race.course.currents.is_empty() or @ticks_at_rest <= max_drift_ticks
+
+spec fn closing_rests(moves: [Move]) -> Int {
+  if moves.last() == :rest { closing_rests(moves[..moves.size - 1]) + 1 } else { 0 }
 }
 
-pub fn Attempt.new(take course: Course, take ghost: Ghost?) -> Attempt {
-  Attempt { race: Race.new(course), ghost }
+pub fn Attempt.new(take course: Course, best: read Race?) -> Attempt {
+  claim identical(result.race.course, course) and result.race.moves.size == 0
+  claim identical(result.ghost?.run, best)
+
+  Attempt { race: Race.new(course), ghost: if best is some(run) { Ghost.of(run) } else { none } }
 }
 
 pub fn Attempt.is_live(self) -> Bool {
@@ -43,17 +59,33 @@ pub fn Attempt.is_called_off(self) -> Bool {
 }
 
 pub fn Attempt.tick(edit self) {
+  claim is_one_tick(old self, self)
+
   if not @is_live() { return }
   move = @stroke.next_move()
   @race.tick(move)
   @ticks_at_rest = if @race.moves.last() == :rest { @ticks_at_rest + 1 } else { 0 }
-  @extend_trail()
   if edit @ghost is some(rival) { rival.catch_up(@race.ticks()) }
+  @extend_trail()
 
   // A loop counts once the swimmer has got to the end of it.
   if move is not :rest and @race.swimmer.shape == @stroke.planned_shape {
     if @loop_effect()?.skill() is some(skill) { @skills_found.add(skill) }
   }
+}
+
+// The race has exactly one tick, in which the hinges make the next move that was planned. It has
+// none in a pause, before the first stroke, or once it's finished or called off.
+pub spec fn is_one_tick(before: Attempt, after: Attempt) -> Bool {
+  is_adrift =
+    before.race.course.currents.size > 0 and closing_rests(before.race.moves) >= max_drift_ticks
+  is_stopped = before.is_paused or before.race.is_finished() or is_adrift
+  move = before.stroke.peek()
+  is_waiting = before.race.moves.size == 0 and move is :rest
+  identical(after.race.course, before.race.course)
+    and identical(after.ghost?.run, before.ghost?.run)
+    and after.is_paused == before.is_paused
+    and after.race.moves == before.race.moves + if is_stopped or is_waiting { [] } else { [move] }
 }
 
 pub fn Attempt.loop_effect(self) -> Effect? {

@@ -57,10 +57,16 @@ pub fn Stroke.stop(edit self) {
   }
 }
 
+// The move that `next_move` will return.
+pub fn Stroke.peek(self) -> Move {
+  if @steps_left() == 0 { :rest } else { @notches[@steps_done / steps_per_notch] }
+}
+
 pub fn Stroke.next_move(edit self) -> Move {
-  if @steps_left() == 0 { return :rest }
-  move = @notches[@steps_done / steps_per_notch]
-  @steps_done += 1
+  claim result == (old self).peek()
+
+  move = @peek()
+  if @steps_left() > 0 { @steps_done += 1 }
   move
 }
 
