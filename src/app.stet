@@ -2,16 +2,34 @@
 import ./attempt { Attempt }
 import ./bests { Bests }
 import ./course { Course, courses }
+import ./race { Race }
 
-pub data App {
-  bests: Bests = Bests.new(),
+pub type App {
+  pub readonly bests: Bests = Bests.new(),
   // The titles of the courses whose best run hasn't been saved yet.
-  unsaved: Set<Text> = Set(),
+  pub unsaved: Set<Text> = Set(),
   // What went wrong in loading or saving, if anything did.
-  warning: Text = "",
-  selected: Size = 0,
+  pub warning: Text = "",
+  pub selected: Size = 0,
   // This is none in the menu.
-  attempt: Attempt? = none,
+  pub attempt: Attempt? = none,
+}
+  // Nothing that the game does loses a course's best, or makes it slower.
+  claim every method {
+    every title, best in old @bests.by_title { has_best_within(@bests, title, best.moves.size) }
+  }
+
+spec fn has_best_within(bests: Bests, title: Text, ticks: Int) -> Bool {
+  bests.by_title.has(title) and bests.by_title[title].moves.size <= ticks
+}
+
+pub fn App.new() -> App { App {} }
+
+// Takes in a run from an earlier game.
+pub fn App.restore_best(edit self, run: Race) {
+  claim if run.is_finished() { has_best_within(@bests, run.course.title, run.moves.size) }
+
+  _ = @bests.offer(run)
 }
 
 pub fn App.course(self) -> read Course { courses[@selected] }
@@ -22,12 +40,39 @@ pub fn App.move_selection(edit self, places: Int) {
 }
 
 pub fn App.start(edit self) {
+  // It's a new race on the chosen course, and its ghost is that course's best run, if there is one.
+  claim @selected == old @selected and identical(@bests, old @bests)
+  claim @attempt is some(started)
+    and identical(started.race.course, courses[@selected])
+    and started.race.moves.size == 0
+    and identical(started.ghost?.run, @bests.by_title.get(courses[@selected].title))
+
   @attempt = Attempt.new(@course(), @bests.on(@course().title))
 }
 
 pub fn App.is_swimming(self) -> Bool { @attempt is some(current) and current.is_live() }
 
 pub fn App.tick(edit self) {
+  // A tick of the game is one tick of the attempt, and does nothing in the menu.
+  claim if old @attempt is some(before) {
+    @attempt is some(after) and attempt.is_one_tick(before, after)
+  } else {
+    identical(self, old self)
+  }
+
+  // No finished run is overlooked.
+  claim if @attempt?.race is some(run) and run.is_finished() {
+    has_best_within(@bests, run.course.title, run.moves.size)
+  }
+
+  // A best either stays as it was, or is now this very run, which is waiting to be saved.
+  claim every title, best in @bests.by_title {
+    identical((old @bests.by_title).get(title), best)
+      or (identical(@attempt?.race, best) and @unsaved.has(title))
+  }
+
+  claim every title in old @unsaved { @unsaved.has(title) }
+
   edit current = @attempt else return
   current.tick()
   if @bests.offer(current.race) {

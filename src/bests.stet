@@ -2,7 +2,7 @@
 import ./race { Race }
 
 pub type Bests { pub readonly by_title: Map<Text, Race> = Map() }
-  claim every _, best in @by_title { best.is_finished() }
+  claim every title, best in @by_title { best.is_finished() and best.course.title == title }
 
 pub fn Bests.new() -> Bests { Bests {} }
 
@@ -15,6 +15,9 @@ pub fn Bests.offer(edit self, run: Race) -> Bool {
   claim result
     == (run.is_finished() and (not before.has(title) or run.moves.size < before[title].moves.size))
   claim if result { identical(@by_title[title], run) } else { identical(@by_title, before) }
+  claim every other: Text {
+    other == title or identical(@by_title.get(other), before.get(other))
+  }
 
   // No course ever loses its best, or gets a slower one.
   claim every other, best in before {

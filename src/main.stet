@@ -8,9 +8,14 @@ import system
 import terminal
 import extra/term_ui as ui
 import ./app { App }
+import ./attempt
 import ./course { courses }
 import ./saves
 import ./view
+
+// The screens can't start or tick a race behind the app's back, which would get round its claims.
+claim never uses attempt.Attempt.new except [App.start]
+claim never uses attempt.Attempt.tick except [App.tick]
 
 // Races a jointed swimmer through honey.
 data Options is cli.Cli {}
@@ -31,7 +36,7 @@ fn load_bests(folder: Path, edit app: App) {
       continue
     }
 
-    if saved is some(run) { _ = app.bests.offer(run) }
+    if saved is some(run) { app.restore_best(run) }
   }
 }
 
@@ -68,7 +73,7 @@ fn main() -> u8 {
   _ = cli.read<Options>("honey") catch e { return cli.report(e) }
   folder =
     saves.folder() else return io.report(2, "honey: set HOME or XDG_DATA_HOME, for the best runs")
-  var app = App {}
+  var app = App.new()
   load_bests(folder, edit app)
   ending = run_on_screen(folder, edit app) catch e {
     return io.report(1, "honey: can't use the terminal: {e}")

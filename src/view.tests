@@ -3,7 +3,7 @@
 import ./hinges
 import ./notation { first_crawl }
 
-type Player { game: App = App {}, session: ui.Session = ui.Session.new((80, 24)) }
+type Player { game: App = App.new(), session: ui.Session = ui.Session.new((80, 24)) }
 
 // Picks a course from the menu, by its place in the list.
 fn Player.on_course(place: Size) -> Player {
