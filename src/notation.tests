@@ -26,3 +26,30 @@ pub fn raced(course: Course, keys: Str) -> Race {
 
 // Finishes First Crawl in 300 ticks, and 4 more for each pause.
 pub fn first_crawl(pauses: Size = 0) -> Text { "dw" + ".".repeat(pauses) + "aassddww".repeat(10) }
+
+pub fn route_keys(course: Course) -> Text {
+  route(course.title).words().map(word => keys_of(word)).join("")
+}
+
+// A way round each course, made of a few plain loops, as a player might find it.
+table route(title: Str) -> Str {
+  "First Crawl"   => "in C C C C C C C C C C"
+  "Hairpin"       => "A A L A A L L L L A A A A L"
+  "Sidestep"      => "S S S S S S"
+  "Slalom"        => "L R A A R L R L L R L R A A R A A"
+  "Crosscurrents" => "A A A L A A R A A R A A L A"
+  "Stirred Pot"   => "L A L A L A A A L L L L L L L L"
+  else            => ""
+}
+
+// A, L, R and S go ahead, left, right and sideways, and begin and end with the swimmer straight.
+// C is a faster crawl, which never straightens, and "in" leads into it.
+table keys_of(word: Str) -> Str {
+  "A"  => "dwaassddwa"
+  "L"  => "ddwwaass"
+  "R"  => "aassddww"
+  "S"  => "ssddwwaaaawwddss"
+  "in" => "dw"
+  "C"  => "aassddww"
+  else => ""
+}

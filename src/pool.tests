@@ -1,5 +1,6 @@
 import ./course { courses }
-import ./notation { moves_of }
+import ./inks { cells_in }
+import ./notation { moves_of, raced }
 
 fn drawn(run: Race) -> Text {
   var frame = Frame.new((61, 20))
@@ -17,6 +18,20 @@ test "a gate that's been passed is ticked off" {
   var run = Race.new(courses[1])
   for move in moves_of("dw" + "aassddww".repeat(7)) { run.tick(move) }
   expect drawn(run).count("✓") >= 2 and not drawn(run).contains("1") and drawn(run).contains("3")
+}
+
+test "a ghost is drawn in its own colors, just where the player would be" {
+  run = raced(courses[0], "dw" + "aassddww".repeat(5))
+  var as_player = Frame.new((90, 20)), as_ghost = Frame.new((90, 20))
+  draw(edit as_player, run, [], none)
+  draw(edit as_ghost, Race.new(courses[0]), [], run.swimmer)
+  for (player_ink, ghost_ink) in [
+    (palette.player, palette.ghost),
+    (palette.player_head, palette.ghost_head),
+  ] {
+    expect not cells_in(as_ghost, [ghost_ink]).is_empty()
+    expect cells_in(as_ghost, [ghost_ink]) == cells_in(as_player, [player_ink])
+  }
 }
 
 test "arrows show which way the currents go" {

@@ -1,7 +1,10 @@
 // A Session runs the view with no terminal.
 
+import extra/tui { Frame }
+import ./chart
 import ./hinges
-import ./notation { first_crawl }
+import ./inks { cells_in }
+import ./notation { first_crawl, raced, route_keys }
 
 type Player { game: App = App.new(), session: ui.Session = ui.Session.new((80, 24)) }
 
@@ -14,9 +17,11 @@ fn Player.on_course(place: Size) -> Player {
 
 fn Player.race(self) -> Race { @game.attempt?.race else panic("the player is in the menu") }
 
-fn Player.screen(edit self) -> Text {
-  @session.render((edit provider) => with ui.View = edit provider { show(edit @game) }).text()
+fn Player.frame(edit self) -> Frame {
+  @session.render((edit provider) => with ui.View = edit provider { show(edit @game) })
 }
+
+fn Player.screen(edit self) -> Text { @frame().text() }
 
 fn Player.press(edit self, keys: Str) {
   @session.send_keys(keys)
@@ -168,6 +173,40 @@ test "the best run returns as a ghost with its own chart, and waits for the firs
   expect player.sees(["12 slower than your ghost"]) and not player.sees(["New best!"])
   player.press("\x1b")
   expect player.sees(["First Crawl    350   300"])
+}
+
+// Expects the pool and the lower chart to show a ghost that's in the same state as `past`.
+fn Player.expect_ghost(edit self, past: Race) {
+  var water = Frame.new((61, 20)), paper = Frame.new((chart.columns, chart.rows))
+  pool.draw(edit water, @race(), [], past.swimmer)
+  chart.draw(edit paper, past.swimmer.shape, past.moves, [], palette.ghost_head)
+  var expected = Frame.new((80, 24))
+  expected.put_frame(0, 2, water)
+  expected.put_frame(62, 13, paper)
+  expected.put(68, 12, "Ghost", on_panel(palette.ghost_head))
+
+  inks = [palette.ghost, palette.ghost_head]
+  expect cells_in(@frame(), inks).filter(((_, row, _)) => row >= 2) == cells_in(expected, inks)
+  expect not cells_in(water, inks).is_empty()
+}
+
+test "on every course, the pool and the chart show the best run as it was at the clock's tick" {
+  place = each(1..courses.size)
+  var player = Player {}
+  for course in courses { player.game.restore_best(raced(course, route_keys(course))) }
+  player.press("s".repeat(place) + "\r")
+  player.wait(3)
+  player.press("sw")
+  keys = route_keys(courses[place])
+  for notches in [5, 10, 15] {
+    player.wait(20)
+    past = raced(courses[place], keys[..notches])
+    player.expect_ghost(past)
+    player.press("p")
+    player.wait(3)
+    player.expect_ghost(past)
+    player.press("p")
+  }
 }
 
 test "the loops that the hints describe find all three skills" {
