@@ -2,7 +2,7 @@
 import sockets { FakeSignals }
 import system { FakeDisk, FakeEnv, FakeLog, FakeStdin, FakeStdout }
 import unix { FakeTerminal }
-import ./notation { first_crawl }
+import ./notation { first_crawl, raced, route_keys }
 
 with Env = FakeEnv { vars: Map.of_pairs([("HOME", "/home/bee")]), arguments: [] },
   Fs, Disk, FileInfo, FileControl = FakeDisk.new(),
@@ -51,6 +51,36 @@ test "a best run is saved, and is the ghost the next time" {
   Stdin.after(1s, "s\r")
   Stdin.after(2s, "q")
   expect main() == 0 and Stdout.out.contains("Ghost") and Stdout.out.contains("Best 300")
+}
+
+test "every course's best is saved and loaded again" {
+  var played = App.new(), restarted = App.new()
+  for course in courses[1..] {
+    played.restore_best(raced(course, route_keys(course)))
+    played.unsaved.add(course.title)
+  }
+
+  save_bests(saves_folder, edit played)
+  load_bests(saves_folder, edit restarted)
+  expect played.unsaved.is_empty() and restarted.bests.by_title.size == 6
+  expect restarted.bests == played.bests
+}
+
+test "a save that fails is tried again, and doesn't hold up another course's" {
+  var game = App.new()
+  for course in courses[1..=2] {
+    game.restore_best(raced(course, route_keys(course)))
+    game.unsaved.add(course.title)
+  }
+
+  io.make_folders(saves_folder)
+  io.save("{saves_folder}/first-crawl.json", "shopping list")
+  save_bests(saves_folder, edit game)
+  expect game.unsaved.keys() == ["First Crawl"] and game.warning.contains("Can't save")
+  expect saves.load(saves_folder, courses[2]) is not none
+  io.remove("{saves_folder}/first-crawl.json")
+  save_bests(saves_folder, edit game)
+  expect game.unsaved.is_empty() and game.warning.is_empty() and saved_ticks() == 300
 }
 
 test "a run that ends just before a quit or a signal is saved" {

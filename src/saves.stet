@@ -37,18 +37,45 @@ pub fn save(saves: Path, run: Race) {
   require run.is_finished()
 
   io.make_folders(saves)
-  io.update("{saves}/{file_name(run.course)}", contents => {
-    if contents is some(saved) and decode(saved, run.course).ticks() <= run.ticks() {
-      return copy saved
-    }
+  io.update("{saves}/{file_name(run.course)}", contents => updated(contents, run))
+}
 
-    json.encode(SavedRun { moves: run.moves }).into_bytes()
-  })
+// Returns what a course's file should hold once this run has been offered to it.
+fn updated(contents: [u8]?, run: Race) -> List<u8> {
+  // Only a faster run replaces a saved one, and a damaged file is never replaced.
+  claim if contents is some(saved) and succeeds and result != saved {
+    decode(saved, run.course).moves.size > run.moves.size
+  }
+
+  // A first run or a faster one is always written, move for move.
+  claim if contents is none {
+    succeeds and json.spells(result, SavedRun { moves: run.moves })
+  }
+
+  claim if contents is some(saved) and decode(saved, run.course) returns best {
+    succeeds
+      and (best.moves.size <= run.moves.size or json.spells(result, SavedRun { moves: run.moves }))
+  }
+
+  if contents is some(saved) and decode(saved, run.course).ticks() <= run.ticks() {
+    return copy saved
+  }
+
+  json.encode(SavedRun { moves: run.moves }).into_bytes()
 }
 
 fn file_name(course: Course) -> Text { "{course.title.lower_ascii().replace(" ", "-")}.json" }
 
 fn decode(contents: [u8], course: Course) -> Race {
+  // What was written comes back as the same run.
+  claim every run: Race {
+    if run.is_finished()
+        and identical(run.course, course)
+        and json.spells(contents, SavedRun { moves: run.moves }) {
+      succeeds and identical(result, run)
+    }
+  }
+
   saved = json.decode_saved<SavedRun>(contents) catch _ { fail NotARun { file: file_name(course) } }
   Race.replayed(course, saved.moves) else fail NotARun { file: file_name(course) }
 }

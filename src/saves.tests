@@ -2,7 +2,8 @@ import sim
 import system { FakeDisk }
 import tasks
 import ./course { courses }
-import ./notation { first_crawl, raced }
+import ./notation { first_crawl, moves_of, raced, route_keys }
+import ./swimmer { Place }
 
 with Fs, Disk, FileInfo, FileControl = FakeDisk.new()
 
@@ -17,6 +18,32 @@ test "a run comes back exactly as it was saved" {
   save("saves", run_with(1))
   expect load("saves", courses[1]) == run_with(1) and Fs.files.has(file)
   expect load("saves", courses[2]) is none
+}
+
+// These figures were recorded from the first version. If one changes, then so has the physics, a
+// course or a file's name, and players' saved runs may no longer load.
+test "a run that an earlier version saved still loads, and ends in the same place" {
+  (place, name, ticks, x, y) = each(
+    (1, "first-crawl.json", 300, 6_011_825, 266_821),
+    (2, "hairpin.json", 507, -508_062, 2_698_972),
+    (3, "sidestep.json", 349, -92_047, 1_003_772),
+    (4, "slalom.json", 588, 8_605_063, -456_049),
+    (5, "crosscurrents.json", 517, 8_214_411, 164_536),
+    (6, "stirred-pot.json", 532, -589_185, 2_410_119),
+  )
+  moves = moves_of(route_keys(courses[place]))[..ticks].map(move => "\"{move.name}\"")
+  io.make_folders("saves")
+  io.save("saves/{name}", `{"moves":[` + moves.join(",") + "]}")
+  expect load("saves", courses[place])?.swimmer.place == Place { x, y }
+}
+
+test "in a tie, the run that was saved first stays" {
+  first = run_with(2)
+  second = raced(courses[1], "ad" + first_crawl())
+  expect second.ticks() == first.ticks()
+  save("saves", first)
+  save("saves", second)
+  expect load("saves", courses[1]) == first
 }
 
 test "of several games that save at the same time, the fastest stays" {
