@@ -14,6 +14,24 @@ test "on a standard terminal, both posts of every gate are in view at the start"
   for number in 1..=course.gates.size { expect screen.count("{number}") == 2 }
 }
 
+test "the posts and the ◆ are drawn at the very points that decide whether a gate counts" {
+  run = raced(courses[each(1..courses.size)], "ddww")
+  var frame = Frame.new((120, 40))
+  draw(edit frame, run, [], none)
+  (center, extent) = area_of(run.course)
+  camera = Camera.new(vec2(240.0, 160.0), center, extent, run.swimmer.place.point())
+  var marks: List<(Place, Char)> = [(run.swimmer.place, '◆')]
+  for at, gate in run.course.gates {
+    for post in [gate.post, gate.other_post] { marks.push((post, "123456789".char_list()[at])) }
+  }
+
+  cells = cells_in(frame, [palette.success, palette.later_gate])
+  for (place, glyph) in marks {
+    dot = camera.on_screen(place.point())
+    expect cells.has((whole(dot.x) / dots_across, whole(dot.y) / dots_down, glyph))
+  }
+}
+
 test "a gate that's been passed is ticked off" {
   var run = Race.new(courses[1])
   for move in moves_of("dw" + "aassddww".repeat(7)) { run.tick(move) }

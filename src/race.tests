@@ -1,5 +1,7 @@
 import vectors { vec2 }
+import ./course { courses }
 import ./current { Current }
+import ./hinges { opposite }
 import ./notation { moves_of }
 
 const crawl = "aassddww"
@@ -64,4 +66,29 @@ test "a current waits for the first stroke, and can then carry the swimmer throu
   expect race.swimmer == Swimmer {}
   race.swim("da" + ".".repeat(50))
   expect race.is_finished() and 99 <= race.ticks() <= 102
+}
+
+test "a reversed stroke undoes itself, with other pauses on the way back" (
+  tries: List<(Move, Bool)>,
+) {
+  var race = race_through([]), way_back = List<Move>()
+  for (move, pauses_on_the_way_back) in tries {
+    if not race.swimmer.shape.allows(move) { continue }
+    race.tick(move)
+    if move is not :rest { way_back.push(opposite(move)) }
+    if pauses_on_the_way_back { way_back.push(:rest) }
+  }
+
+  for move in reverse way_back { race.tick(move) }
+  expect race.swimmer == Swimmer {}
+}
+
+test "away from a course's currents, the swimmer stops with its hinges and can retrace its way" {
+  var race = Race.new(courses[5])
+  race.swim("dw" + crawl_back.repeat(3))
+  stopped = race.swimmer
+  race.swim(".".repeat(100))
+  expect race.swimmer == stopped and stopped.place.x < -1_000_000
+  race.swim(crawl.repeat(3) + "sa")
+  expect race.swimmer == Swimmer {}
 }

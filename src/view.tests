@@ -175,6 +175,19 @@ test "the best run returns as a ghost with its own chart, and waits for the firs
   expect player.sees(["First Crawl    350   300"])
 }
 
+test "the results give the race's own time, and compare it with the ghost's whole run" {
+  (flaps, time, verdict) = each(
+    (0, "300 ticks (12.00 s)", "8 faster than your ghost"),
+    (1, "308 ticks (12.32 s)", "Level with your ghost"),
+    (100, "1100 ticks (44.00 s)", "792 slower than your ghost"),
+  )
+  var player = Player {}
+  player.game.restore_best(raced(courses[1], first_crawl(pauses: 2)))
+  player.press("s\r" + "ad".repeat(flaps) + first_crawl())
+  for _ in 0..1200 { player.game.tick() }
+  expect player.sees([time, verdict]) and player.sees(["New best!"]) == (flaps == 0)
+}
+
 // Expects the pool and the lower chart to show a ghost that's in the same state as `past`.
 fn Player.expect_ghost(edit self, past: Race) {
   var water = Frame.new((61, 20)), paper = Frame.new((chart.columns, chart.rows))
