@@ -55,6 +55,9 @@ fn save_bests(folder: Path, edit app: App) {
 
 // Takes over the terminal, runs the view until it ends, and then puts the terminal back.
 fn run_on_screen(folder: Path, edit app: App) -> ui.Ending {
+  // Starting afresh would forget the bests.
+  claim never uses App.new
+
   (ending, received) = terminal.full_screen(time_to_stop, screen => with ScreenIo = screen.io() {
     ui.run(edit app, screen_options, (edit draft, edit provider) => with ui.View = edit provider {
       view.show(edit draft)
