@@ -88,10 +88,12 @@ pub proof fn counts_between_the_posts(
 
   claim gate.is_crossed(from, to) == (0 <= of_gate <= whole)
 
+  // The point is on the line, so the ends of the move are on opposite sides of it.
   prove offset(gate, from) * (whole - of_move) + offset(gate, to) * of_move == 0
 
   opposite_sides(offset(gate, from), offset(gate, to), whole - of_move, of_move)
+
+  // The fraction that the code tests is the same as `of_gate / whole`.
   prove sweep(gate, from, to) * whole == (offset(gate, to) - offset(gate, from)) * of_gate
   same_fraction(sweep(gate, from, to), offset(gate, to) - offset(gate, from), of_gate, whole)
-  posts_straddle_the_move(gate, from, to)
 }

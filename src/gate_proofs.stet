@@ -16,15 +16,9 @@ proof fn posts_straddle_the_move(gate: Gate, from: Place, to: Place) {
   }
 
   width_squared = reach(gate, gate.other_post)
-  positive_square(gate.other_post.x - gate.post.x)
-  positive_square(gate.other_post.y - gate.post.y)
   prove if offset(gate, from) != offset(gate, to) { width_squared > 0 }
   prove reach(gate, from) * offset(gate, to) - reach(gate, to) * offset(gate, from)
     == width_squared * sweep(gate, from, to)
-}
-
-proof fn positive_square(n: Int) {
-  claim if n == 0 { n * n == 0 } else { n * n > 0 }
 }
 
 proof fn opposite_sides(a: Int, b: Int, a_weight: Int, b_weight: Int) {

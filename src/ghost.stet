@@ -18,7 +18,6 @@ pub fn Ghost.catch_up(edit self, ticks: Size) {
   claim @race.moves.size == max(old @race.moves.size, min(ticks, @run.moves.size))
 
   for at in @race.ticks()..min(ticks, @run.ticks()) {
-    invariant identical(@run, old @run) and identical(@race.course, @run.course)
     invariant @race.moves.size == at and @race.moves.is_prefix_of(@run.moves)
 
     proof race.can_follow(@race, @run)

@@ -91,6 +91,8 @@ pub fn Race.tick(edit self, move: Move) {
   ahead = @next_gate()
   @swimmer = stepped(@swimmer, move, @course.currents) else panic("the hinges allow it")
   @moves.push(move)
+
+  // This is the step that `swimmer_after` takes for the new move.
   proof one_more(before.course, before.moves, move, before.swimmer, @swimmer)
   if ahead is some(gate) and gate.is_crossed(from, @swimmer.place) { @gates_passed += 1 }
 }

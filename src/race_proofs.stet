@@ -57,7 +57,6 @@ pub proof fn can_follow(replay: Race, run: Race) {
   claim replay.moves.size > 0 or next is not :rest
 
   every_start_is_a_run(run.course, run.moves, replay.moves.size + 1)
-  prove run.moves[..replay.moves.size + 1][..replay.moves.size] == replay.moves
 }
 
 proof fn every_start_is_a_run(course: Course, moves: [Move], ticks: Int) {
