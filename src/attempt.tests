@@ -76,3 +76,19 @@ test "there's no limit on a rest before the first stroke, in a pause or in still
   attempt.is_paused = false
   expect attempt.is_live()
 }
+
+test "a loop that's typed ahead and then dropped isn't ticked off" {
+  var attempt = Attempt.new(courses[0], none)
+  attempt.press("dwaassddw")
+  attempt.wait(8)
+  attempt.stroke.stop()
+  attempt.wait(100)
+  expect attempt.skills_found.is_empty()
+}
+
+test "a loop that's been swum is ticked off, though the next key was already typed" {
+  var attempt = Attempt.new(courses[0], none)
+  attempt.press("ddwwaass" + "a")
+  attempt.wait(32)
+  expect attempt.skills_found.keys() == [:turn]
+}
