@@ -92,3 +92,35 @@ test "a loop that's been swum is ticked off, though the next key was already typ
   attempt.wait(32)
   expect attempt.skills_found.keys() == [:turn]
 }
+
+// Keys at random seldom make a skill, so these are typed whole.
+table Phrase | keys: Str {
+  crawl      | "dwaassddwa"
+  turn       | "ddwwaass"
+  slide      | "awdssdwa"
+}
+
+type Action = phrase(Phrase) | key(Move) | repeat | undo | stop | wait(u8)
+
+// The patient player makes the same moves, but types each notch only as it begins.
+test "the skills that are found depend on what's been swum, and not on what's been typed" (
+  actions: List<Action>,
+) {
+  var hasty = Attempt.new(courses[0], none), patient = Attempt.new(courses[0], none)
+  for action in actions.first_items(20) {
+    match action {
+      :phrase(phrase) => hasty.press(phrase.keys)
+      :key(notch) => hasty.stroke.plan(notch)
+      :repeat => hasty.stroke.repeat_loop()
+      :undo => hasty.stroke.reverse_loop()
+      :stop => hasty.stroke.stop()
+      :wait(ticks) => for _ in 0..ticks {
+        if patient.stroke.peek() is :rest { patient.stroke.plan(hasty.stroke.peek()) }
+        hasty.tick()
+        patient.tick()
+        expect hasty.race.swimmer == patient.race.swimmer
+        expect hasty.skills_found == patient.skills_found
+      }
+    }
+  }
+}
