@@ -30,7 +30,8 @@
 - Enter does nothing while more than one lap is waiting, so holding it doesn't pile up laps.
 - A loop's description is of one lap in still honey, and leaves out any current.
 - Practice ticks off a turn at 15 degrees a lap. Otherwise a crawl takes 0.2 lengths ahead and a
-  slide 0.03 sideways, with at most half as much in the other direction.
+  slide 0.03 sideways, with at most half as much in the other direction. A loop counts in the tick when
+  the swimmer gets to the end of it, whatever has been typed ahead.
 - There are no walls, and posts don't block the swimmer. If the next gate is out of sight, an arrow
   points to it. Missing a gate has no penalty but the time to go back.
 - Currents and the ghost wait for the first stroke, and stop in a pause and at the finish.

@@ -69,8 +69,8 @@ pub fn Attempt.tick(edit self) {
   @extend_trail()
 
   // A loop counts once the swimmer has got to the end of it.
-  if move is not :rest and @race.swimmer.shape == @stroke.planned_shape {
-    if @loop_effect()?.skill() is some(skill) { @skills_found.add(skill) }
+  if move is not :rest and @stroke.swum_loop() is some(lap) {
+    if Effect.of(@race.swimmer.shape, lap).skill() is some(skill) { @skills_found.add(skill) }
   }
 }
 

@@ -22,17 +22,13 @@ pub fn Stroke.plan(edit self, notch: Move) {
   @planned_shape = after_notch(@planned_shape, notch)
 }
 
-// The notches since the pen was last at the point where the plan ends. If those are the second lobe
-// of a figure of eight that crosses itself there, it's both lobes.
-pub fn Stroke.latest_loop(self) -> List<Move>? {
-  recent = @notches.last_items(remembered_notches)
-  start = try loop_start(recent)
-  if loop_start(recent[..start]) is some(earlier)
-      and make_an_eight(recent[earlier..start], recent[start..]) {
-    return copy recent[earlier..]
-  }
+// The loop that ends where the plan does, which may not have been swum yet.
+pub fn Stroke.latest_loop(self) -> List<Move>? { closing_loop(@notches) }
 
-  copy recent[start..]
+// The loop that the hinges have just got to the end of, whatever is planned after it.
+pub fn Stroke.swum_loop(self) -> List<Move>? {
+  if @steps_done % steps_per_notch != 0 { return none }
+  closing_loop(@notches[..@steps_done / steps_per_notch])
 }
 
 // Plans another lap of the latest loop, unless more than a lap is waiting already. So holding the
@@ -82,6 +78,19 @@ fn after_notch(shape: Shape, notch: Move) -> Shape {
     head: shape.head + notch.head * steps_per_notch,
     tail: shape.tail + notch.tail * steps_per_notch,
   }
+}
+
+// The notches since the pen was last at the point where these ones end. If those are the second
+// lobe of a figure of eight that crosses itself there, it's both lobes.
+fn closing_loop(notches: [Move]) -> List<Move>? {
+  recent = notches.last_items(remembered_notches)
+  start = try loop_start(recent)
+  if loop_start(recent[..start]) is some(earlier)
+      and make_an_eight(recent[earlier..start], recent[start..]) {
+    return copy recent[earlier..]
+  }
+
+  copy recent[start..]
 }
 
 // Where the shortest closed loop at the end of these notches begins.
