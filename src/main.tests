@@ -2,6 +2,7 @@
 import sockets { FakeSignals }
 import system { FakeDisk, FakeEnv, FakeLog, FakeStdin, FakeStdout }
 import unix { FakeTerminal }
+import ./course { Course }
 import ./notation { first_crawl, raced, route_keys }
 
 with Env = FakeEnv { vars: Map.of_pairs([("HOME", "/home/bee")]), arguments: [] },
@@ -15,6 +16,20 @@ with Env = FakeEnv { vars: Map.of_pairs([("HOME", "/home/bee")]), arguments: [] 
 const saves_folder: Path = "/home/bee/.local/share/racing-through-honey"
 
 fn saved_ticks() -> Size? { saves.load(saves_folder, courses[1])?.ticks() }
+
+fn damage(course: Course) {
+  io.make_folders(saves_folder)
+  io.save("{saves_folder}/{file_of(course)}", "shopping list")
+}
+
+fn file_of(course: Course) -> Text { "{course.title.lower_ascii().replace(" ", "-")}.json" }
+
+// The words on the screen, with one space between them, so that it doesn't matter where lines wrap.
+fn words_on_screen(edit game: App) -> Text {
+  var session = ui.Session.new((80, 24))
+  frame = session.render((edit provider) => with ui.View = edit provider { view.show(edit game) })
+  frame.text().words().list().join(" ")
+}
 
 test "q quits, and the terminal is put back" {
   // If the q were lost, the program would rightly keep running.
@@ -108,6 +123,36 @@ test "a damaged file is reported, and the other courses still work" {
   Stdin.after(15s, "q")
   expect main() == 0 and Stdout.out.contains(`"hairpin.json" is damaged`)
   expect saved_ticks() == 300
+}
+
+test "a damaged file is still reported beside a second one, or after another course is saved" {
+  var game = App.new()
+  damage(courses[2])
+  has_second = each(true, false)
+  if has_second { damage(courses[4]) }
+  load_bests(saves_folder, edit game)
+  if not has_second {
+    game.restore_best(raced(courses[1], first_crawl()))
+    game.unsaved.add("First Crawl")
+    save_bests(saves_folder, edit game)
+  }
+
+  expect words_on_screen(edit game).contains(`"hairpin.json" is damaged`)
+}
+
+test "at the end, it names every best run that's being lost" {
+  run_as_written()
+  damage(courses[1])
+  damage(courses[3])
+  Stdin.after(1s, "s\r" + first_crawl())
+  Stdin.after(15s, "n" + route_keys(courses[2]))
+  Stdin.after(40s, "n" + route_keys(courses[3]))
+  Stdin.after(60s, "q")
+  expect main() == 1
+  for course in courses {
+    is_lost = course.title == "First Crawl" or course.title == "Sidestep"
+    expect Log.lines.any(line => line.contains(file_of(course))) == is_lost
+  }
 }
 
 test "it says so if there's nowhere to keep the best runs" {
