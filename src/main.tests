@@ -140,6 +140,41 @@ test "a damaged file is still reported beside a second one, or after another cou
   expect words_on_screen(edit game).contains(`"hairpin.json" is damaged`)
 }
 
+type FileState = missing | good | damaged | unreadable
+
+test "the menu reports just the courses whose files are in trouble, whatever happens to others" (
+  cases: [(FileState, Bool); 6],
+) {
+  var game = App.new()
+  for at, (state, _) in cases {
+    course = courses[at + 1]
+    match state {
+      :missing => {}
+      :good => saves.save(saves_folder, raced(course, route_keys(course)))
+      :damaged => damage(course)
+      :unreadable => io.make_folders("{saves_folder}/{file_of(course)}")
+    }
+  }
+
+  load_bests(saves_folder, edit game)
+  for at, (_, is_raced) in cases {
+    if not is_raced { continue }
+    course = courses[at + 1]
+    game.restore_best(raced(course, route_keys(course)))
+    game.unsaved.add(course.title)
+    save_bests(saves_folder, edit game)
+  }
+
+  for at, (state, _) in cases {
+    game.selected = at + 1
+    words = words_on_screen(edit game)
+    expect words.contains(file_of(game.course())) == (state is :damaged | :unreadable)
+
+    // The reports leave room for the list of courses.
+    expect courses[1..].all(course => words.contains("{course.title} {course.par}"))
+  }
+}
+
 test "at the end, it names every best run that's being lost" {
   run_as_written()
   damage(courses[1])
