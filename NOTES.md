@@ -41,5 +41,8 @@
 - In a tie, the earlier run stays the best.
 - A saved run that's damaged, or no longer finishes its course, is reported and left alone. That
   course's new best can't be saved until the file is moved away.
-- A save that fails is reported and tried again. If it still fails at the end, the exit code is 1.
+- A report about a course's file stays until that course is saved. The screen spells out one report,
+  the chosen course's if it has one, and names the other courses that have one.
+- A save that fails is reported and tried again. If any still fail at the end, each is printed, and
+  the exit code is 1.
 - With nowhere to keep best runs, as when HOME isn't set, the game says so and doesn't start.

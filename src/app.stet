@@ -8,8 +8,8 @@ pub type App {
   pub readonly bests: Bests = Bests.new(),
   // The titles of the courses whose best run hasn't been saved yet.
   pub unsaved: Set<Text> = Set(),
-  // What went wrong in loading or saving, if anything did.
-  pub warning: Text = "",
+  // What last went wrong in loading or saving a course's best run, by the course's title.
+  pub warnings: Map<Text, Text> = Map(),
   pub selected: Size = 0,
   // This is none in the menu.
   pub attempt: Attempt? = none,

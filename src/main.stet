@@ -31,8 +31,9 @@ const screen_options = ui.Options { uses_mouse: false, uses_alt: false }
 // The game goes on without a run that can't be loaded.
 fn load_bests(folder: Path, edit app: App) {
   for course in courses {
+    if course.is_practice() { continue }
     saved = saves.load(folder, course) catch e {
-      app.warning = "Can't load a best run: {e}"
+      app.warnings[course.title] = "Can't load your best run of {course.title}: {e}"
       continue
     }
 
@@ -44,12 +45,12 @@ fn load_bests(folder: Path, edit app: App) {
 fn save_bests(folder: Path, edit app: App) {
   for title in app.unsaved.keys() {
     saves.save(folder, app.bests.on(title) else panic("an unsaved run is a best run")) catch e {
-      app.warning = "Can't save your best run: {e}"
+      app.warnings[title] = "Can't save your best run of {title}: {e}"
       continue
     }
 
     _ = app.unsaved.swap_remove(title)
-    if app.unsaved.is_empty() { app.warning.clear() }
+    _ = app.warnings.swap_remove(title)
   }
 }
 
@@ -84,7 +85,11 @@ fn main() -> u8 {
 
   save_bests(folder, edit app)
   if not app.unsaved.is_empty() {
-    return io.report(1, "honey: {system.unquoted_line(app.warning)}")
+    for title in app.unsaved {
+      Log.line("honey: {system.unquoted_line(app.warnings[title])}")
+    }
+
+    return 1
   }
 
   match ending {

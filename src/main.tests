@@ -91,11 +91,12 @@ test "a save that fails is tried again, and doesn't hold up another course's" {
   io.make_folders(saves_folder)
   io.save("{saves_folder}/first-crawl.json", "shopping list")
   save_bests(saves_folder, edit game)
-  expect game.unsaved.keys() == ["First Crawl"] and game.warning.contains("Can't save")
+  expect game.unsaved.keys() == ["First Crawl"] and game.warnings.keys() == ["First Crawl"]
+  expect game.warnings["First Crawl"].contains("Can't save")
   expect saves.load(saves_folder, courses[2]) is not none
   io.remove("{saves_folder}/first-crawl.json")
   save_bests(saves_folder, edit game)
-  expect game.unsaved.is_empty() and game.warning.is_empty() and saved_ticks() == 300
+  expect game.unsaved.is_empty() and game.warnings.is_empty() and saved_ticks() == 300
 }
 
 test "a run that ends just before a quit or a signal is saved" {
@@ -169,6 +170,11 @@ test "the menu reports just the courses whose files are in trouble, whatever hap
     game.selected = at + 1
     words = words_on_screen(edit game)
     expect words.contains(file_of(game.course())) == (state is :damaged | :unreadable)
+
+    // The others are named too, so every such title is on the screen twice.
+    for other, (other_state, _) in cases {
+      expect (words.count(courses[other + 1].title) == 2) == (other_state is :damaged | :unreadable)
+    }
 
     // The reports leave room for the list of courses.
     expect courses[1..].all(course => words.contains("{course.title} {course.par}"))

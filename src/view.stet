@@ -14,14 +14,22 @@ pub fn show(edit game: App) {
     if edit game.attempt is some(current) { race_view.show(edit current) } else { menu(edit game) }
 
     // A warning would take rows from the pool, so it waits until the swimming stops.
-    if not game.warning.is_empty() and not game.is_swimming() {
-      ui.text(game.warning, on_panel(palette.warning, bold: true))
-    }
+    if not game.is_swimming() { warnings(game) }
   })
 
   if game.is_swimming() and ui.every("tick", tick_length) { game.tick() }
   if game.attempt is not none { leaving_keys(edit game) }
   if ui.is_pressed(:char('q')) { ui.quit() }
+}
+
+// There's only room to spell out one, which is the chosen course's if it has one.
+fn warnings(game: App) {
+  titles = game.warnings.keys()
+  shown = titles.first_where(title => title == game.course().title) else titles.first() else return
+  style = on_panel(palette.warning, bold: true)
+  ui.text(game.warnings[shown], style)
+  others = titles.filter(title => title != shown)
+  if not others.is_empty() { ui.text("Also in trouble: {others.join(", ")}", style) }
 }
 
 fn leaving_keys(edit game: App) {
