@@ -47,6 +47,9 @@ pub fn App.start(edit self) {
     and started.race.moves.size == 0
     and identical(started.ghost?.run, @bests.by_title.get(courses[@selected].title))
 
+  // Starting again doesn't forget that a best has yet to be saved.
+  claim identical(@unsaved, old @unsaved)
+
   @attempt = Attempt.new(@course(), @bests.on(@course().title))
 }
 

@@ -232,6 +232,19 @@ test "the loops that the hints describe find all three skills" {
   expect player.sees(["✓ Crawl", "✓ Turn", "✓ Slide", "You've found all three"])
 }
 
+test "no keys make the game forget a best that's waiting to be saved" (choices: List<u8>) {
+  var player = Player.on_course(1)
+  player.press(first_crawl())
+  for _ in 0..300 { player.game.tick() }
+  _ = player.screen()
+  for choice in choices.first_items(10) {
+    events = player.session.active_events()
+    player.session.send_event(events[choice % events.size])
+    player.wait(1)
+    expect player.game.unsaved.has("First Crawl")
+  }
+}
+
 type Step = key(u8) | wait(u8) | resize(u8, u8)
 
 test "any keys at any size leave the game running" (place: u8, steps: List<Step>) {
