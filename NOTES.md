@@ -1,10 +1,12 @@
 # Notes
 
 ## Open questions
-- **Should Stirred Pot end somewhere that its swirl can't reach?** The swirl draws some bent shapes
-  into its eye, so `w` and a wait of 15 minutes used to finish it, against rule 7. Moving the last
-  gate would spoil every saved run of the course, so a race that only drifts is called off instead.
-  A player who keeps flapping can still be carried home, in a quarter of an hour or so.
+- **Should Stirred Pot be finishable without a loop?** Today it is, since the swirl draws some bent
+  shapes into its eye. `a`, 25 seconds, `a`, 90 seconds and `d` finish it in under four and a half
+  minutes (par is 26 seconds), on one hinge, which can't swim at all. `w` and then flapping with
+  `aadd` takes under ten. Calling a race off only stops one long rest, and any stroke starts that
+  limit again. The alternative is to end the course out of the swirl's reach, and drop the call-off.
+  That would spoil every saved run of the course, and the spec doesn't say what a current may do.
 - **How much more does a part drag broadside than edge-on?** The spec doesn't say. A plain rod gives
   at most 2 to 1, and then a good loop gains an eighth of a part's length, which is no race. The
   parts here are finned paddles, at 8 to 1.
@@ -19,7 +21,7 @@
 4. A gate counts only when I go between its posts, and only if it's the next one.
 5. My time is the whole number of ticks from my first stroke to the last gate.
 6. The ghost swims exactly my best run, and a slower run never replaces it.
-7. Every course can be finished, and none by just drifting.
+7. Every course can be finished, and none by bending straight into a shape and then just drifting.
 
 ## Other rules
 - A notch is 45 degrees and takes 4 ticks. A hinge bends two notches each way, and a key that would
