@@ -12,6 +12,12 @@
   parts here are finned paddles, at 8 to 1.
 - **Should a gate count from either side?** The spec says only that gates count in order. Here
   either direction counts, so a swimmer that has missed one can come back through it.
+- **Should a second `b` undo another lap?** Today it reverses the reversal, and so swims the lap
+  again. To back up further, press `b` and then Enter. Holding `b` piles up laps to and fro, until
+  Space drops them. The alternative is for each `b` to undo one more lap.
+- **Should a game notice a best from another that's open at the same time?** Today the files are
+  read only at the start, so it may call a slower run a new best, and use that as its ghost until
+  it's restarted. The file keeps the faster run. The alternative is to read it before each race.
 
 ## Rules that must always hold
 1. In still honey, I stop the instant my hinges stop.
