@@ -50,20 +50,21 @@ test "one key and a quarter of an hour doesn't finish Stirred Pot" {
   expect not attempt.race.is_finished() and attempt.race.ticks() == 4504
 }
 
-// This is the first open question in NOTES.md. It records what happens, which may not be wanted.
-test "the swirl still carries a swimmer home that's only steered, or only flaps" {
+test "the swirl doesn't carry home a swimmer that's only steered" {
   var steered = Attempt.new(courses[stirred_pot], none)
-  for (key, seconds) in [("a", 25), ("a", 90), ("d", 180)] {
+  for (key, seconds) in [("a", 25), ("a", 90), ("d", 15 * 60)] {
     steered.press(key)
     steered.wait(25 * seconds)
   }
 
-  expect steered.race.is_finished() and steered.race.ticks() == 6650
+  expect steered.race.gates_passed == 3 and not steered.race.is_finished()
+}
 
+test "the swirl doesn't carry home a swimmer that only flaps" {
   var flapping = Attempt.new(courses[stirred_pot], none)
   flapping.press("w" + "aadd".repeat(940))
-  flapping.wait(15_000)
-  expect flapping.race.is_finished() and flapping.race.ticks() == 14_530
+  flapping.wait(15_044)
+  expect flapping.race.gates_passed == 3 and not flapping.race.is_finished()
 }
 
 test "a run that drifted home before there was a limit still loads" {
