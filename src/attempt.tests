@@ -1,7 +1,8 @@
 import ./course { courses }
-import ./notation { moves_of, notches_of, raced }
+import ./notation { notches_of, raced, ways_to_bend }
 
 const stirred_pot = 6
+const quarter_hour = 15 * 60 * 25
 
 fn Attempt.press(edit self, keys: Str) {
   for notch in notches_of(keys) { @stroke.plan(notch) }
@@ -10,21 +11,6 @@ fn Attempt.press(edit self, keys: Str) {
 fn Attempt.wait(edit self, ticks: Int) {
   for _ in 0..ticks { @tick() }
 }
-
-// Every way to bend the hinges without bending either of them back. These reach every shape that
-// the hinges can rest in, apart from the straight one.
-fn ways_to_bend(keys: Str = "") -> List<Text> {
-  var ways = List<Text>()
-  for (key, back) in [("a", "d"), ("d", "a"), ("s", "w"), ("w", "s")] {
-    if keys.contains(back) or keys.count(key) == 2 { continue }
-    ways.push(keys + key)
-    ways.append(ways_to_bend(keys + key))
-  }
-
-  ways
-}
-
-expect Set.of(ways_to_bend().map(keys => raced(courses[0], keys).swimmer.shape)).size == 24
 
 test "no course is finished by taking any shape and drifting for as long as the game allows" {
   course = courses[each(0..courses.size)]
@@ -65,6 +51,32 @@ test "the swirl doesn't carry home a swimmer that only flaps" {
   flapping.press("w" + "aadd".repeat(940))
   flapping.wait(15_044)
   expect flapping.race.gates_passed == 3 and not flapping.race.is_finished()
+}
+
+// One hinge is set at the start. Each step works the other either way, and waits some seconds, and
+// the steps are repeated for a quarter of an hour.
+test "no course is finished by steering a drift with one hinge" (
+  works_head: Bool,
+  setting: u8,
+  steps: [(Bool, u8); 4],
+) {
+  settings = if works_head { ["", "s", "ss", "w", "ww"] } else { ["", "a", "aa", "d", "dd"] }
+  (one_way, other_way) = if works_head { ("a", "d") } else { ("s", "w") }
+  for course in courses {
+    var attempt = Attempt.new(course, none)
+    attempt.press(settings[setting % settings.size])
+    var waited = 0
+    while waited < quarter_hour {
+      for (goes_one_way, seconds) in steps {
+        ticks = 4 + 25 * Int(seconds)
+        attempt.press(if goes_one_way { one_way } else { other_way })
+        attempt.wait(ticks)
+        waited += ticks
+      }
+    }
+
+    expect not attempt.race.is_finished()
+  }
 }
 
 test "a run that drifted home before there was a limit still loads" {

@@ -1,4 +1,7 @@
-import ./notation { raced, route_keys }
+import ./current { flow_at }
+import ./hinges { Move, opposite }
+import ./notation { moves_of, raced, route_keys, ways_to_bend }
+import ./swimmer { Swimmer }
 
 test "every course can be finished within its par" {
   course = courses[each(1..courses.size)]
@@ -24,6 +27,69 @@ test "no course but Stirred Pot is finished by ten minutes of flapping either hi
   for held in other_hinge {
     expect not raced(course, held + flap.repeat(940)).is_finished()
   }
+}
+
+// The swimmer at each tick in still honey, as it bends in some way and then takes one hinge from
+// end to end. A step back undoes a step forward, so more work on that hinge gets it nowhere new.
+fn one_hinge_swings() -> List<List<Swimmer>> {
+  var swings = List<List<Swimmer>>()
+  for keys in ways_to_bend() + [""] {
+    for one_way in [Move.left, :down] {
+      var swimmer = Swimmer {}, swing: List<Swimmer> = [swimmer]
+      for move in moves_of(keys) {
+        swimmer = swimmer.flexed(move)
+        swing.push(swimmer)
+      }
+
+      for move in [one_way, opposite(one_way)] {
+        while swimmer.shape.allows(move) {
+          swimmer = swimmer.flexed(move)
+          swing.push(swimmer)
+        }
+      }
+
+      swings.push(swing)
+    }
+  }
+
+  swings
+}
+
+// In a swing, no part of the swimmer gets this far from anywhere that its center has been.
+const swing_reach = 2.0
+
+expect one_hinge_swings().all(swing => {
+  points = swing.flat_map(swimmer => copy swimmer.spine()[..])
+  swing.all(swimmer => points.all(point => (point - swimmer.place.point()).length() < swing_reach))
+})
+
+// Tries the honey every twentieth of a length, in a box that has `swing_reach` all round the gate.
+fn is_out_of_reach(gate: Gate, currents: [Current]) -> Bool {
+  low = gate.post.point().min(gate.other_post.point()) - swing_reach
+  high = gate.post.point().max(gate.other_post.point()) + swing_reach
+  var point = low
+  while point.y <= high.y {
+    if flow_at(currents, point).length() > 0.0 { return false }
+    point = if point.x < high.x { point + vec2(0.05, 0.0) } else { vec2(low.x, point.y + 0.05) }
+  }
+
+  true
+}
+
+// Only a current can take such a swimmer beyond its swing. So this covers any steering, for any
+// length of time.
+test "one hinge can't reach a course's last gate, either from the start or from a current" {
+  course = courses[each(1..courses.size)]
+  last_gate = course.gates[course.gates.size - 1]
+  swings = one_hinge_swings()
+  for swing in swings {
+    for at in 1..swing.size {
+      expect not last_gate.is_crossed(swing[at - 1].place, swing[at].place)
+    }
+  }
+
+  can_drift = swings.any(swing => swing.any(swimmer => swimmer.drifted(course.currents) != swimmer))
+  expect not can_drift or is_out_of_reach(last_gate, course.currents)
 }
 
 test "only the first course is for practice, and no two have the same title" {

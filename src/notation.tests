@@ -1,5 +1,5 @@
 // Lets tests write a stroke as the keys that make it. A dot is a pause as long as a notch.
-import ./course { Course }
+import ./course { Course, courses }
 import ./hinges { Move, steps_per_notch }
 import ./race { Race }
 
@@ -23,6 +23,21 @@ pub fn raced(course: Course, keys: Str) -> Race {
   for move in moves_of(keys) { run.tick(move) }
   run
 }
+
+// Every way to bend the hinges without bending either of them back. These reach every shape that
+// the hinges can rest in, apart from the straight one.
+pub fn ways_to_bend(keys: Str = "") -> List<Text> {
+  var ways = List<Text>()
+  for (key, back) in [("a", "d"), ("d", "a"), ("s", "w"), ("w", "s")] {
+    if keys.contains(back) or keys.count(key) == 2 { continue }
+    ways.push(keys + key)
+    ways.append(ways_to_bend(keys + key))
+  }
+
+  ways
+}
+
+expect Set.of(ways_to_bend().map(keys => raced(courses[0], keys).swimmer.shape)).size == 24
 
 // Finishes First Crawl in 300 ticks, and 4 more for each pause.
 pub fn first_crawl(pauses: Size = 0) -> Text { "dw" + ".".repeat(pauses) + "aassddww".repeat(10) }
