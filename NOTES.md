@@ -1,12 +1,6 @@
 # Notes
 
 ## Open questions
-- **Should Stirred Pot be finishable without a loop?** Today it is, since the swirl draws some bent
-  shapes into its eye. `a`, 25 seconds, `a`, 90 seconds and `d` finish it in under four and a half
-  minutes (par is 26 seconds), on one hinge, which can't swim at all. `w` and then flapping with
-  `aadd` takes under ten. Calling a race off only stops one long rest, and any stroke starts that
-  limit again. The alternative is to end the course out of the swirl's reach, and drop the call-off.
-  That would spoil every saved run of the course, and the spec doesn't say what a current may do.
 - **How much more does a part drag broadside than edge-on?** The spec doesn't say. A plain rod gives
   at most 2 to 1, and then a good loop gains an eighth of a part's length, which is no race. The
   parts here are finned paddles, at 8 to 1.
@@ -27,7 +21,8 @@
 4. A gate counts only when I go between its posts, and only if it's the next one.
 5. My time is the whole number of ticks from my first stroke to the last gate.
 6. The ghost swims exactly my best run, and a slower run never replaces it.
-7. Every course can be finished, and none by bending straight into a shape and then just drifting.
+7. Every course can be finished within its par, and none by just drifting, however long it lasts,
+   even if I flap or steer with one hinge.
 
 ## Other rules
 - A notch is 45 degrees and takes 4 ticks. A hinge bends two notches each way, and a key that would
@@ -46,6 +41,9 @@
 - On a course with currents, a race is called off once the hinges have rested for three minutes on
   the clock. It gets no time. A saved run with a longer rest in it still loads.
 - If the computer falls behind, the game slows down, and no tick is skipped.
+- Stirred Jar's last gate is the same as First Crawl's, out of the swirl's reach.
+- Stirred Jar has its own best run. A file from Stirred Pot, the course that it replaced, is never
+  read, reported or changed.
 - In a tie, the earlier run stays the best.
 - A saved run that's damaged, or no longer finishes its course, is reported and left alone. That
   course's new best can't be saved until the file is moved away.

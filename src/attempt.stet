@@ -10,9 +10,8 @@ import ./swimmer { Place }
 pub const tick_length = 40ms
 const trail_length = 600
 
-// The swirl of Stirred Pot slowly draws some shapes into its eye, so one bend and a long wait would
-// finish the course. So a race in currents is called off after a rest of three minutes. That isn't
-// a rule of Race, where it would spoil any saved run that has a longer rest in it.
+// A race in currents is called off after a rest of three minutes. That isn't a rule of Race, where
+// it would spoil any saved run that has a longer rest in it.
 pub const max_drift_ticks = 4500
 
 pub type Attempt {

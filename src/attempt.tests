@@ -1,7 +1,7 @@
 import ./course { courses }
-import ./notation { notches_of, raced, ways_to_bend }
+import ./notation { notches_of, raced, route_keys, ways_to_bend }
 
-const stirred_pot = 6
+const stirred_jar = 6
 const quarter_hour = 15 * 60 * 25
 
 fn Attempt.press(edit self, keys: Str) {
@@ -29,15 +29,15 @@ test "no course is finished by taking any shape and drifting for as long as the 
   }
 }
 
-test "one key and a quarter of an hour doesn't finish Stirred Pot" {
-  var attempt = Attempt.new(courses[stirred_pot], none)
+test "one key and a quarter of an hour doesn't finish Stirred Jar" {
+  var attempt = Attempt.new(courses[stirred_jar], none)
   attempt.press("w")
   attempt.wait(25_000)
   expect not attempt.race.is_finished() and attempt.race.ticks() == 4504
 }
 
 test "the swirl doesn't carry home a swimmer that's only steered" {
-  var steered = Attempt.new(courses[stirred_pot], none)
+  var steered = Attempt.new(courses[stirred_jar], none)
   for (key, seconds) in [("a", 25), ("a", 90), ("d", 15 * 60)] {
     steered.press(key)
     steered.wait(25 * seconds)
@@ -47,7 +47,7 @@ test "the swirl doesn't carry home a swimmer that's only steered" {
 }
 
 test "the swirl doesn't carry home a swimmer that only flaps" {
-  var flapping = Attempt.new(courses[stirred_pot], none)
+  var flapping = Attempt.new(courses[stirred_jar], none)
   flapping.press("w" + "aadd".repeat(940))
   flapping.wait(15_044)
   expect flapping.race.gates_passed == 3 and not flapping.race.is_finished()
@@ -79,13 +79,15 @@ test "no course is finished by steering a drift with one hinge" (
   }
 }
 
-test "a run that drifted home before there was a limit still loads" {
-  run = raced(courses[stirred_pot], "w" + ".".repeat(6000))
-  expect run.ticks() == 22_263 and Race.replayed(run.course, run.moves) == run
+test "a run with a quarter of an hour's rest in it still loads" {
+  keys = route_keys(courses[stirred_jar])
+  away = keys.size - 20
+  run = raced(courses[stirred_jar], keys[..away] + ".".repeat(6000) + keys[away..])
+  expect run.ticks() == 24_897 and Race.replayed(run.course, run.moves) == run
 }
 
 test "there's time to ride the swirl round, and each stroke starts the limit again" {
-  var attempt = Attempt.new(courses[stirred_pot], none)
+  var attempt = Attempt.new(courses[stirred_jar], none)
   attempt.press("da")
   attempt.wait(4507)
   expect attempt.race.gates_passed == 3
@@ -96,7 +98,7 @@ test "there's time to ride the swirl round, and each stroke starts the limit aga
 
 test "there's no limit on a rest before the first stroke, in a pause or in still honey" {
   (place, keys, is_paused) =
-    each((stirred_pot, "", false), (stirred_pot, "w", true), (1, "w", false))
+    each((stirred_jar, "", false), (stirred_jar, "w", true), (1, "w", false))
   var attempt = Attempt.new(courses[place], none)
   attempt.press(keys)
   attempt.wait(10)

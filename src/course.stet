@@ -62,16 +62,17 @@ pub const courses: List<Course> = [
     par: 650,
   },
   Course {
-    title: "Stirred Pot",
-    advice: "Ride the swirl once round, and then break away into its eye.",
+    title: "Stirred Jar",
+    advice: "Ride the swirl once round, and then break away into still honey.",
     gates: [
       level(2.6, 2.4, 1.6),
       upright(0.0, 4.8, 1.6),
       level(-2.6, 2.4, 1.6),
-      level(0.0, 2.4, 1.2),
+      // This is out of the swirl's reach, so that drifting can't finish the course.
+      upright(6.0, 0.0, 2.4),
     ],
     currents: [:eddy(vec2(0.0, 2.4), 0.005, 3.8)],
-    par: 650,
+    par: 1100,
   },
 ]
 

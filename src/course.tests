@@ -1,6 +1,6 @@
 import ./current { flow_at }
 import ./hinges { Move, opposite }
-import ./notation { moves_of, raced, route_keys, ways_to_bend }
+import ./notation { loop_keys, moves_of, old_way_round, raced, route_keys, ways_to_bend }
 import ./swimmer { Swimmer }
 
 test "every course can be finished within its par" {
@@ -9,14 +9,20 @@ test "every course can be finished within its par" {
   expect run.is_finished() and run.ticks() <= course.par
 }
 
+test "Stirred Jar ends at First Crawl's last gate, and not in the swirl's eye" {
+  expect courses[6].gates.last() == courses[1].gates.last()
+  run = raced(courses[6], loop_keys(old_way_round) + ".".repeat(10))
+  expect run.gates_passed == 3 and not run.is_finished() and run.ticks() == 592
+}
+
 test "no course is finished by ten minutes of drifting straight, or of two simple flaps" {
   course = courses[each(0..courses.size)]
   keys = each("da" + ".".repeat(3750), "ddaa".repeat(940), "dwsa".repeat(940))
   expect not raced(course, keys).is_finished()
 }
 
-test "no course but Stirred Pot is finished by ten minutes of flapping either hinge" {
-  course = courses[each(1..6)]
+test "no course is finished by ten minutes of flapping either hinge" {
+  course = courses[each(1..courses.size)]
   flap = each("aadd", "ddaa", "ssww", "wwss")
   other_hinge = if flap.contains("a") {
     ["", "s", "ss", "w", "ww"]

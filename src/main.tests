@@ -3,7 +3,7 @@ import sockets { FakeSignals }
 import system { FakeDisk, FakeEnv, FakeLog, FakeStdin, FakeStdout }
 import unix { FakeTerminal }
 import ./course { Course }
-import ./notation { first_crawl, raced, route_keys }
+import ./notation { first_crawl, loop_keys, moves_of, old_way_round, raced, route_keys }
 
 with Env = FakeEnv { vars: Map.of_pairs([("HOME", "/home/bee")]), arguments: [] },
   Fs, Disk, FileInfo, FileControl = FakeDisk.new(),
@@ -79,6 +79,32 @@ test "every course's best is saved and loaded again" {
   load_bests(saves_folder, edit restarted)
   expect played.unsaved.is_empty() and restarted.bests.by_title.size == 6
   expect restarted.bests == played.bests
+}
+
+test "an old Stirred Pot file is left alone, and has no bearing on Stirred Jar" {
+  run_as_written()
+  old_moves = moves_of(loop_keys(old_way_round))[..532].map(move => "\"{move.name}\"")
+  old_contents = each(`{"moves":[` + old_moves.join(",") + "]}", "shopping list")
+  saves.save(saves_folder, raced(courses[2], route_keys(courses[2])))
+  io.save("{saves_folder}/stirred-pot.json", old_contents)
+
+  var started = App.new()
+  load_bests(saves_folder, edit started)
+  expect started.bests.by_title.keys() == ["Hairpin"] and started.warnings.is_empty()
+  expect words_on_screen(edit started).contains("Hairpin 650 507")
+
+  Stdin.after(1s, "w\r" + route_keys(courses[6]))
+  Stdin.after(40s, "q")
+  expect main() == 0 and Log.lines.is_empty()
+  expect not ["Ghost", "Can't", "Pot"].any(word => Stdout.out.contains(word))
+  expect io.list_names(saves_folder) == ["hairpin.json", "stirred-jar.json", "stirred-pot.json"]
+  expect saves.load(saves_folder, courses[6]) == raced(courses[6], route_keys(courses[6]))
+  expect io.read_text("{saves_folder}/stirred-pot.json") == old_contents
+
+  var restarted = App.new()
+  load_bests(saves_folder, edit restarted)
+  expect words_on_screen(edit restarted).contains("Stirred Jar 1100 897")
+  expect restarted.warnings.is_empty()
 }
 
 test "a save that fails is tried again, and doesn't hold up another course's" {

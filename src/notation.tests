@@ -42,9 +42,13 @@ expect Set.of(ways_to_bend().map(keys => raced(courses[0], keys).swimmer.shape))
 // Finishes First Crawl in 300 ticks, and 4 more for each pause.
 pub fn first_crawl(pauses: Size = 0) -> Text { "dw" + ".".repeat(pauses) + "aassddww".repeat(10) }
 
-pub fn route_keys(course: Course) -> Text {
-  route(course.title).words().map(word => keys_of(word)).join("")
-}
+pub fn route_keys(course: Course) -> Text { loop_keys(route(course.title)) }
+
+// The keys for a row of the loops that `keys_of` names.
+pub fn loop_keys(loops: Str) -> Text { loops.words().map(word => keys_of(word)).join("") }
+
+// This finished Stirred Pot, whose last gate was in the swirl's eye, in 532 ticks.
+pub const old_way_round = "L A L A L A A A L L L L L L L L"
 
 // A way round each course, made of a few plain loops, as a player might find it.
 table route(title: Str) -> Str {
@@ -53,7 +57,7 @@ table route(title: Str) -> Str {
   "Sidestep"      => "S S S S S S"
   "Slalom"        => "L R A A R L R L L R L R A A R A A"
   "Crosscurrents" => "A A A L A A R A A R A A L A"
-  "Stirred Pot"   => "L A L A L A A A L L L L L L L L"
+  "Stirred Jar"   => "L A L A L A A A L L L L L R A A A A A L A A A A A"
   else            => ""
 }
 

@@ -20,8 +20,8 @@ test "a run comes back exactly as it was saved" {
   expect load("saves", courses[2]) is none
 }
 
-// These figures were recorded from the first version. If one changes, then so has the physics, a
-// course or a file's name, and players' saved runs may no longer load.
+// These figures were recorded from each course's first version. If one changes, then so has the
+// physics, a course or a file's name, and players' saved runs may no longer load.
 test "a run that an earlier version saved still loads, and ends in the same place" {
   (place, name, ticks, x, y) = each(
     (1, "first-crawl.json", 300, 6_011_825, 266_821),
@@ -29,7 +29,7 @@ test "a run that an earlier version saved still loads, and ends in the same plac
     (3, "sidestep.json", 349, -92_047, 1_003_772),
     (4, "slalom.json", 588, 8_605_063, -456_049),
     (5, "crosscurrents.json", 517, 8_214_411, 164_536),
-    (6, "stirred-pot.json", 532, -589_185, 2_410_119),
+    (6, "stirred-jar.json", 897, 6_022_398, 253_247),
   )
   moves = moves_of(route_keys(courses[place]))[..ticks].map(move => "\"{move.name}\"")
   io.make_folders("saves")

@@ -109,9 +109,9 @@ test "the menu goes round the courses, and Esc comes back to it" {
   var player = Player {}
   expect player.sees(["▶ Practice Pool", "First Crawl    350"])
   player.press("w\r")
-  expect player.sees(["Stirred Pot", "Gates 0/4", "0 ticks"])
+  expect player.sees(["Stirred Jar", "Gates 0/4", "0 ticks"])
   player.press("\x1b")
-  expect player.sees(["RACING THROUGH HONEY", "▶ Stirred Pot"])
+  expect player.sees(["RACING THROUGH HONEY", "▶ Stirred Jar"])
 }
 
 test "a pause stops the clock and the current, and takes no strokes" {
@@ -153,6 +153,14 @@ test "a race ends with its time, and r or n starts another" {
   (key, title) = each(("r", "First Crawl"), ("n", "Hairpin"))
   player.press(key)
   expect player.sees([title, "Gates 0/", " 0 ticks"])
+}
+
+test "Stirred Jar is finished by riding the swirl and then breaking away" {
+  var player = Player.on_course(6)
+  expect player.sees(["Ride the swirl once round, and then break away into still honey."])
+  player.press(route_keys(courses[6]))
+  for _ in 0..1000 { player.game.tick() }
+  expect player.sees(["Gates 4/4", "Par 1100", "897 ticks (35.88 s)", "203 faster than par"])
 }
 
 test "the best run returns as a ghost with its own chart, and waits for the first stroke" {
