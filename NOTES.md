@@ -38,8 +38,7 @@
 - There are no walls, and posts don't block the swimmer. If the next gate is out of sight, an arrow
   points to it. Missing a gate has no penalty but the time to go back.
 - Currents and the ghost wait for the first stroke, and stop in a pause and at the finish.
-- On a course with currents, a race is called off once the hinges have rested for three minutes on
-  the clock. It gets no time. A saved run with a longer rest in it still loads.
+- A race goes on however long the hinges rest, in currents too, and its clock keeps running.
 - If the computer falls behind, the game slows down, and no tick is skipped.
 - Stirred Jar's last gate is the same as First Crawl's, out of the swirl's reach.
 - Stirred Jar has its own best run. A file from Stirred Pot, the course that it replaced, is never

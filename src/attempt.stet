@@ -10,10 +10,6 @@ import ./swimmer { Place }
 pub const tick_length = 40ms
 const trail_length = 600
 
-// A race in currents is called off after a rest of three minutes. That isn't a rule of Race, where
-// it would spoil any saved run that has a longer rest in it.
-pub const max_drift_ticks = 4500
-
 pub type Attempt {
   pub readonly race: Race,
   // The best run as it stood when this attempt began.
@@ -21,8 +17,6 @@ pub type Attempt {
   pub stroke: Stroke = Stroke.new(),
   // The latest places that the swimmer's center has been.
   pub readonly trail: List<Place> = [],
-  // The ticks on the clock since the hinges last moved.
-  pub readonly ticks_at_rest: Size = 0,
   pub is_paused: Bool = false,
   pub is_new_best: Bool = false,
   pub readonly skills_found: Set<Skill> = Set(),
@@ -32,14 +26,6 @@ pub type Attempt {
     rival.race.moves.size == min(@race.moves.size, rival.run.moves.size)
   }
 
-  // No race in currents ever drifts for longer than the limit.
-  claim @ticks_at_rest == closing_rests(@race.moves)
-  claim @race.course.currents.is_empty() or @ticks_at_rest <= max_drift_ticks
-
-spec fn closing_rests(moves: [Move]) -> Int {
-  if moves.last() == :rest { closing_rests(moves[..moves.size - 1]) + 1 } else { 0 }
-}
-
 pub fn Attempt.new(take course: Course, best: read Race?) -> Attempt {
   claim identical(result.race.course, course) and result.race.moves.size == 0
   claim identical(result.ghost?.run, best)
@@ -47,15 +33,7 @@ pub fn Attempt.new(take course: Course, best: read Race?) -> Attempt {
   Attempt { race: Race.new(course), ghost: if best is some(run) { Ghost.of(run) } else { none } }
 }
 
-pub fn Attempt.is_live(self) -> Bool {
-  not @is_paused and not @race.is_finished() and not @is_called_off()
-}
-
-pub fn Attempt.is_called_off(self) -> Bool {
-  @ticks_at_rest >= max_drift_ticks
-    and not @race.course.currents.is_empty()
-    and not @race.is_finished()
-}
+pub fn Attempt.is_live(self) -> Bool { not @is_paused and not @race.is_finished() }
 
 pub fn Attempt.tick(edit self) {
   claim is_one_tick(old self, self)
@@ -63,7 +41,6 @@ pub fn Attempt.tick(edit self) {
   if not @is_live() { return }
   move = @stroke.next_move()
   @race.tick(move)
-  @ticks_at_rest = if @race.moves.last() == :rest { @ticks_at_rest + 1 } else { 0 }
   if edit @ghost is some(rival) { rival.catch_up(@race.ticks()) }
   @extend_trail()
 
@@ -74,11 +51,9 @@ pub fn Attempt.tick(edit self) {
 }
 
 // The race has exactly one tick, in which the hinges make the next move that was planned. It has
-// none in a pause, before the first stroke, or once it's finished or called off.
+// none in a pause, before the first stroke, or once it's finished.
 pub spec fn is_one_tick(before: Attempt, after: Attempt) -> Bool {
-  is_adrift =
-    before.race.course.currents.size > 0 and closing_rests(before.race.moves) >= max_drift_ticks
-  is_stopped = before.is_paused or before.race.is_finished() or is_adrift
+  is_stopped = before.is_paused or before.race.is_finished()
   move = before.stroke.peek()
   is_waiting = before.race.moves.size == 0 and move is :rest
   identical(after.race.course, before.race.course)

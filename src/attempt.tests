@@ -12,7 +12,7 @@ fn Attempt.wait(edit self, ticks: Int) {
   for _ in 0..ticks { @tick() }
 }
 
-test "no course is finished by taking any shape and drifting for as long as the game allows" {
+test "no course is finished by taking any shape and drifting for a quarter of an hour" {
   course = courses[each(0..courses.size)]
   for keys in ways_to_bend() + ["da", "ad", "ws", "sw"] {
     var attempt = Attempt.new(course, none)
@@ -20,11 +20,7 @@ test "no course is finished by taking any shape and drifting for as long as the 
     attempt.wait(4 * keys.size)
 
     // With no currents, it's proved that a rest of any length changes nothing.
-    if not course.currents.is_empty() {
-      attempt.wait(max_drift_ticks)
-      expect attempt.is_called_off()
-    }
-
+    if not course.currents.is_empty() { attempt.wait(quarter_hour) }
     expect not attempt.race.is_finished()
   }
 }
@@ -33,7 +29,7 @@ test "one key and a quarter of an hour doesn't finish Stirred Jar" {
   var attempt = Attempt.new(courses[stirred_jar], none)
   attempt.press("w")
   attempt.wait(25_000)
-  expect not attempt.race.is_finished() and attempt.race.ticks() == 4504
+  expect attempt.race.gates_passed == 3 and attempt.is_live() and attempt.race.ticks() == 25_000
 }
 
 test "the swirl doesn't carry home a swimmer that's only steered" {
@@ -86,19 +82,9 @@ test "a run with a quarter of an hour's rest in it still loads" {
   expect run.ticks() == 24_897 and Race.replayed(run.course, run.moves) == run
 }
 
-test "there's time to ride the swirl round, and each stroke starts the limit again" {
-  var attempt = Attempt.new(courses[stirred_jar], none)
-  attempt.press("da")
-  attempt.wait(4507)
-  expect attempt.race.gates_passed == 3
-  attempt.press("d")
-  attempt.wait(4503)
-  expect attempt.is_live()
-}
-
-test "there's no limit on a rest before the first stroke, in a pause or in still honey" {
-  (place, keys, is_paused) =
-    each((stirred_jar, "", false), (stirred_jar, "w", true), (1, "w", false))
+test "there's no limit on a rest, on any course, before or after the first stroke or in a pause" {
+  place = each(0..courses.size)
+  (keys, is_paused) = each(("", false), ("w", true), ("w", false))
   var attempt = Attempt.new(courses[place], none)
   attempt.press(keys)
   attempt.wait(10)

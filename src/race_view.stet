@@ -30,7 +30,6 @@ pub fn show(edit current: Attempt) {
   ui.label(key_help, on_panel(palette.muted))
 
   if current.race.is_finished() { return results(current) }
-  if current.is_called_off() { return called_off() }
   if ui.is_pressed(:char('p')) { current.is_paused = not current.is_paused }
   if current.is_live() { stroke_keys(edit current) }
 }
@@ -129,13 +128,6 @@ fn results(current: Attempt) {
     }
 
     ui.label("r retry  n next course  Esc menu", on_panel(palette.muted))
-  })
-}
-
-fn called_off() {
-  notice("Called off", () => {
-    ui.label("You've drifted too long without a stroke.", on_panel(palette.warning, bold: true))
-    ui.label("r retry  Esc menu", on_panel(palette.muted))
   })
 }
 

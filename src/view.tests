@@ -129,18 +129,16 @@ test "a pause stops the clock and the current, and takes no strokes" {
     and player.race().swimmer.shape == hinges.Shape { head: 4, tail: 4 }
 }
 
-test "a race that's been called off says so, and only a retry swims again" {
-  var player = Player.on_course(6)
+test "after a quarter of an hour's rest in currents, the clock still runs and the keys still work" {
+  (place, gates) = each((5, "Gates 0/3"), (6, "Gates 3/4"))
+  var player = Player.on_course(place)
   player.press("w")
-  for _ in 0..4503 { player.game.tick() }
-  expect not player.sees(["Called off"])
-  player.wait(1)
-  player.press("ppd")
+  for _ in 0..22_500 { player.game.tick() }
+  expect player.sees([gates, "22,500 ticks"])
+  player.press("d")
   player.wait(10)
-  expect player.sees(["Called off", "4,504 ticks"])
-  player.press("rd")
-  player.wait(10)
-  expect player.sees([" 10 ticks"]) and not player.sees(["Called off"])
+  expect player.sees([gates, "22,510 ticks"])
+  expect player.race().swimmer.shape == hinges.Shape { head: 4, tail: 4 }
 }
 
 test "a race ends with its time, and r or n starts another" {
