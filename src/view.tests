@@ -5,6 +5,7 @@ import ./chart
 import ./hinges
 import ./inks { cells_in }
 import ./notation { first_crawl, raced, route_keys }
+import ./swimmer { Swimmer }
 
 type Player { game: App = App.new(), session: ui.Session = ui.Session.new((80, 24)) }
 
@@ -33,6 +34,17 @@ fn Player.wait(edit self, ticks: Int) {
     @session.advance(tick_length)
     _ = @screen()
   }
+}
+
+// Returns how many ticks it took for the hinges to stop.
+fn Player.finish_stroke(edit self) -> Int {
+  var ticks = 0
+  while @game.attempt is some(current) and current.stroke.peek() is not :rest {
+    @game.tick()
+    ticks += 1
+  }
+
+  ticks
 }
 
 fn Player.sees(edit self, parts: [Str]) -> Bool {
@@ -103,6 +115,37 @@ test "Enter swims the loop again, and b undoes a lap" {
   player.press("b")
   player.wait(32)
   expect player.race().swimmer == after_one_lap
+}
+
+const lead_in = "d"
+const crawl_lap = "waassddw"
+
+// The swimmer after the lead-in and some laps of the crawl, which are backward if below zero.
+fn after_laps(laps: Int) -> Swimmer {
+  lap = if laps < 0 { "saawwdds" } else { crawl_lap }
+  raced(courses[0], lead_in + lap.repeat(laps.abs())).swimmer
+}
+
+test "each b undoes one more lap, with or without a pause between them" {
+  var player = Player.on_course(0)
+  for keys in [lead_in + crawl_lap, "\r", "\r"] {
+    player.press(keys)
+    _ = player.finish_stroke()
+  }
+
+  for laps, keys in ["b", each("b", "ppb"), each("b", "ppb")] {
+    player.press(keys)
+    expect player.sees(["This loop: 0.65 back, 0.02 to the left"])
+    expect player.finish_stroke() == 32 and player.race().swimmer == after_laps(2 - laps)
+  }
+}
+
+test "holding b plans two laps backward, and no more" {
+  var player = Player.on_course(0)
+  player.press(lead_in + crawl_lap)
+  _ = player.finish_stroke()
+  player.press("b".repeat(30))
+  expect player.finish_stroke() == 64 and player.race().swimmer == after_laps(-1)
 }
 
 test "the menu goes round the courses, and Esc comes back to it" {
