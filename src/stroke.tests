@@ -1,4 +1,5 @@
 import ./notation { moves_of, notches_of }
+import ./swimmer { Swimmer }
 
 fn planned(notches: [Move]) -> Stroke {
   var stroke = Stroke.new()
@@ -56,6 +57,56 @@ test "a loop can be reversed" {
   var stroke = planned(notches_of("dwas"))
   stroke.reverse_loop()
   expect stroke.upcoming() == moves_of("dwaswdsa")
+}
+
+// Returns the moves that the hinges make before they stop.
+fn Stroke.finish(edit self) -> List<Move> { List.filled_by(@steps_left(), _ => @next_move()) }
+
+// Notches at random seldom make a figure of eight or a long loop, so one of these may follow them.
+fn endings() -> Str {
+  each("", "waassddw", "sdwaawds", "ssddwwaaaawwddss", "ddwwaaaassssddddwwaa")
+}
+
+type Laps = Int where 1 <= it <= 5
+
+test "as many laps backward as forward end where the first lap began, whatever the loop" (
+  notches: List<Move>,
+  laps: Laps,
+) {
+  var stroke = planned(notches + notches_of(endings()))
+  lap = stroke.latest_loop() else return
+  var moves = stroke.finish()
+  start = Swimmer {}.swum(moves[..moves.size - lap.size * steps_per_notch])
+  for _ in 1..laps {
+    stroke.repeat_loop()
+    moves.append(stroke.finish())
+  }
+
+  for _ in 0..laps {
+    stroke.reverse_loop()
+    moves.append(stroke.finish())
+  }
+
+  expect Swimmer {}.swum(moves) == start
+}
+
+test "holding b from rest only ever goes backward, with at most two laps waiting" (
+  notches: List<Move>,
+  gaps: List<u8>,
+) {
+  var stroke = planned(notches + notches_of(endings()))
+  lap = stroke.latest_loop() else return
+  way_back = hinges.retraced(stroke.finish().last_items(lap.size * steps_per_notch))
+  var swum = List<Move>()
+  for ticks in gaps {
+    stroke.reverse_loop()
+    expect 0 < stroke.upcoming().size <= 2 * way_back.size
+    for _ in 0..ticks % 40 { swum.push(stroke.next_move()) }
+  }
+
+  swum.retain(move => move is not :rest)
+  swum.append(stroke.finish())
+  expect swum.chunks(way_back.size).all(each_lap => each_lap == way_back)
 }
 
 type Action = plan(Move) | repeat | undo | stop | tick

@@ -4,7 +4,8 @@ import extra/tui { Frame }
 import ./chart
 import ./hinges
 import ./inks { cells_in }
-import ./notation { first_crawl, raced, route_keys }
+import ./notation { first_crawl, notches_of, raced, route_keys }
+import ./stroke { Stroke }
 import ./swimmer { Swimmer }
 
 type Player { game: App = App.new(), session: ui.Session = ui.Session.new((80, 24)) }
@@ -146,6 +147,63 @@ test "holding b plans two laps backward, and no more" {
   _ = player.finish_stroke()
   player.press("b".repeat(30))
   expect player.finish_stroke() == 64 and player.race().swimmer == after_laps(-1)
+}
+
+test "Enter between two b's makes the second a first one, which turns round again" {
+  var player = Player.on_course(0)
+  for (keys, laps) in [(lead_in + crawl_lap, 1), ("b", 0), ("\r", -1), ("b", 0)] {
+    player.press(keys)
+    _ = player.finish_stroke()
+    expect player.race().swimmer == after_laps(laps)
+  }
+}
+
+test "a first b is planned however much is waiting" {
+  var player = Player.on_course(0)
+  player.press(lead_in + crawl_lap + "b")
+  expect player.finish_stroke() == 68 and player.race().swimmer == after_laps(0)
+}
+
+// A player who never presses b. In place of a first one it types the loop backward, and in place of
+// any other it presses Enter.
+type Typist { stroke: Stroke = Stroke.new(), last_live_key: Char? = none, is_paused: Bool = false }
+
+fn Typist.press(edit self, keys: Str) {
+  for key in keys.chars { @press_key(key) }
+}
+
+fn Typist.press_key(edit self, key: Char) {
+  if key == 'p' { @is_paused = not @is_paused }
+  if key == 'p' or @is_paused { return }
+  match key {
+    'b' if @last_live_key != 'b' => {
+      for notch in hinges.retraced(@stroke.latest_loop() else []) { @stroke.plan(notch) }
+    }
+    'b' | '\r' => @stroke.repeat_loop()
+    ' ' => @stroke.stop()
+    else => @stroke.plan(notches_of("{key}")[0])
+  }
+
+  @last_live_key = key
+}
+
+// The first loop ends in a corner of the chart, where d and w do nothing.
+test "in any mix of keys, a first b reverses the loop, and one that follows it is like Enter" (
+  steps: List<(u8, u8)>,
+) {
+  phrases = ["b", "bb", "db", "wb", "\rb", " b", "ppb", "pd\r pb", "pbp", "a", "s", "\r", " ", "p"]
+  var player = Player.on_course(0), typist = Typist {}
+  player.press("ddwwaassddww")
+  typist.press("ddwwaassddww")
+  for (choice, wait) in steps.first_items(8) {
+    player.press(phrases[choice % phrases.size])
+    typist.press(phrases[choice % phrases.size])
+    expect player.game.attempt?.stroke.upcoming() == typist.stroke.upcoming()
+    for _ in 0..wait {
+      player.game.tick()
+      if not typist.is_paused { _ = typist.stroke.next_move() }
+    }
+  }
 }
 
 test "the menu goes round the courses, and Esc comes back to it" {
