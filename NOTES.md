@@ -6,9 +6,6 @@
   parts here are finned paddles, at 8 to 1.
 - **Should a gate count from either side?** The spec says only that gates count in order. Here
   either direction counts, so a swimmer that has missed one can come back through it.
-- **Should a second `b` undo another lap?** Today it reverses the reversal, and so swims the lap
-  again. To back up further, press `b` and then Enter. Holding `b` piles up laps to and fro, until
-  Space drops them. The alternative is for each `b` to undo one more lap.
 - **Should a game notice a best from another that's open at the same time?** Today the files are
   read only at the start, so it may call a slower run a new best, and use that as its ghost until
   it's restarted. The file keeps the faster run. The alternative is to read it before each race.
@@ -23,6 +20,9 @@
 6. The ghost swims exactly my best run, and a slower run never replaces it.
 7. Every course can be finished within its par, and none by just drifting, however long it lasts,
    even if I flap or steer with one hinge.
+8. In still honey, as many backward laps as I swam forward put me back exactly where the first lap
+   began.
+9. Holding `b` from rest never leaves more than two laps waiting.
 
 ## Other rules
 - A notch is 45 degrees and takes 4 ticks. A hinge bends two notches each way, and a key that would
@@ -31,6 +31,10 @@
 - A loop is what the pen has drawn since it was last at the same point, if that's within 24 notches.
   The two lobes of a figure of eight are one loop.
 - Enter does nothing while more than one lap is waiting, so holding it doesn't pile up laps.
+- A first `b` plans the latest loop backward, however much is waiting. A `b` that follows a `b` does
+  what Enter would, so it goes on backward, even past the laps that were swum forward.
+- Any hinge key, Enter or Space while the race is live makes the next `b` a first one, even if that
+  key did nothing. Pausing doesn't, and nor does a key that's pressed in a pause.
 - A loop's description is of one lap in still honey, and leaves out any current.
 - Practice ticks off a turn at 15 degrees a lap. Otherwise a crawl takes 0.2 lengths ahead and a
   slide 0.03 sideways, with at most half as much in the other direction. A loop counts in the tick when

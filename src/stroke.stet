@@ -11,12 +11,16 @@ pub type Stroke {
   steps_done: Size = 0,
   // Where the hinges will be at the end of the plan.
   pub readonly planned_shape: Shape = Shape {},
+  // Whether the latest key was the one that reverses a loop. Any other clears this, even if it
+  // plans nothing.
+  is_undoing: Bool = false,
 }
 
 pub fn Stroke.new() -> Stroke { Stroke {} }
 
 // Does nothing if the hinge will already be at its limit, so a key can be held down.
 pub fn Stroke.plan(edit self, notch: Move) {
+  @is_undoing = false
   if notch is :rest or not @planned_shape.allows(notch) { return }
   @notches.push(notch)
   @planned_shape = after_notch(@planned_shape, notch)
@@ -34,19 +38,27 @@ pub fn Stroke.swum_loop(self) -> List<Move>? {
 // Plans another lap of the latest loop, unless more than a lap is waiting already. So holding the
 // key down keeps the swimmer going, without piling up laps.
 pub fn Stroke.repeat_loop(edit self) {
+  @is_undoing = false
   lap = @latest_loop() else return
   if @steps_left() > lap.size * steps_per_notch { return }
   for notch in lap { @plan(notch) }
 }
 
-// Plans the latest loop the other way round, which undoes a lap of it.
+// Plans the latest loop the other way round, which undoes a lap of it. That backward lap is then
+// the latest loop, so to undo another is to repeat it.
 pub fn Stroke.reverse_loop(edit self) {
-  lap = @latest_loop() else return
-  for notch in hinges.retraced(lap) { @plan(notch) }
+  if @is_undoing {
+    @repeat_loop()
+  } else if @latest_loop() is some(lap) {
+    for notch in hinges.retraced(lap) { @plan(notch) }
+  }
+
+  @is_undoing = true
 }
 
 // Drops the plan, apart from a notch that's under way, so the hinges always rest on a notch.
 pub fn Stroke.stop(edit self) {
+  @is_undoing = false
   begun = @steps_done.ceil_div(steps_per_notch)
   for notch in hinges.retraced(@notches.split_off(begun)) {
     @planned_shape = after_notch(@planned_shape, notch)
