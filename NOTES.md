@@ -1,14 +1,7 @@
 # Notes
 
 ## Open questions
-- **How much more does a part drag broadside than edge-on?** The spec doesn't say. A plain rod gives
-  at most 2 to 1, and then a good loop gains an eighth of a part's length, which is no race. The
-  parts here are finned paddles, at 8 to 1.
-- **Should a gate count from either side?** The spec says only that gates count in order. Here
-  either direction counts, so a swimmer that has missed one can come back through it.
-- **Should a game notice a best from another that's open at the same time?** Today the files are
-  read only at the start, so it may call a slower run a new best, and use that as its ghost until
-  it's restarted. The file keeps the faster run. The alternative is to read it before each race.
+None.
 
 ## Rules that must always hold
 1. In still honey, I stop the instant my hinges stop.
@@ -25,6 +18,7 @@
 9. Holding `b` from rest never leaves more than two laps waiting.
 
 ## Other rules
+- A part drags 8 times as much broadside as edge-on.
 - A notch is 45 degrees and takes 4 ticks. A hinge bends two notches each way, and a key that would
   take it further does nothing. The hinges move one at a time, in the order that keys were typed.
 - Space lets the notch that's under way finish.
@@ -39,6 +33,7 @@
 - Practice ticks off a turn at 15 degrees a lap. Otherwise a crawl takes 0.2 lengths ahead and a
   slide 0.03 sideways, with at most half as much in the other direction. A loop counts in the tick when
   the swimmer gets to the end of it, whatever has been typed ahead.
+- A gate counts from either side, so a swimmer that has missed one can come back through it.
 - There are no walls, and posts don't block the swimmer. If the next gate is out of sight, an arrow
   points to it. Missing a gate has no penalty but the time to go back.
 - Currents and the ghost wait for the first stroke, and stop in a pause and at the finish.
@@ -48,6 +43,8 @@
 - Stirred Jar has its own best run. A file from Stirred Pot, the course that it replaced, is never
   read, reported or changed.
 - In a tie, the earlier run stays the best.
+- A game reads the best runs only when it starts, so it doesn't notice another that's open at the
+  same time. The file keeps the faster run.
 - A saved run that's damaged, or no longer finishes its course, is reported and left alone. That
   course's new best can't be saved until the file is moved away.
 - A report about a course's file stays until that course is saved. The screen spells out one report,
