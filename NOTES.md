@@ -16,6 +16,11 @@ None.
 8. In still honey, as many backward laps as I swam forward put me back exactly where the first lap
    began.
 9. Holding `b` from rest never leaves more than two laps waiting.
+10. A number key only plans notches that I could have typed, so the race, its time and its ghost are
+    exactly those of typing them.
+11. From any shape, and after a restart, a key swims the whole loop that I kept, in the same place
+    and direction.
+12. Holding a number from rest never leaves more than its lead-in and two laps waiting.
 
 ## Other rules
 - A part drags 8 times as much broadside as edge-on.
@@ -24,11 +29,26 @@ None.
 - Space lets the notch that's under way finish.
 - A loop is what the pen has drawn since it was last at the same point, if that's within 24 notches.
   The two lobes of a figure of eight are one loop.
+- A number key's lap, without its lead-in, is one loop however it crosses itself or the lap before.
+  That lasts through Enter and `b`, until a hinge key or Space changes the plan. A hinge key at its
+  limit, or Space with nothing to drop, doesn't change it.
 - Enter does nothing while more than one lap is waiting, so holding it doesn't pile up laps.
 - A first `b` plans the latest loop backward, however much is waiting. A `b` that follows a `b` does
   what Enter would, so it goes on backward, even past the laps that were swum forward.
-- Any hinge key, Enter or Space while the race is live makes the next `b` a first one, even if that
-  key did nothing. Pausing doesn't, and nor does a key that's pressed in a pause.
+- Any hinge key, Enter, Space or number from 1 to 6 while the race is live makes the next `b` a first
+  one, even if that key did nothing.
+- The first two presses of a number in a row always plan a lap each, and further ones plan nothing
+  while more than one lap is waiting. A hinge key, Enter, `b`, Space or another of the six numbers
+  ends the row, even if it did nothing.
+- Pausing, a key that's pressed in a pause, and keeping a loop don't count as a key between two others.
+- A lead-in goes to the loop's point that's fewest notches away, head first and then tail. In a tie,
+  or at a point that the loop visits twice, it's the earliest as it was kept, counting its start first.
+- `k` works on every course, in a pause and after the finish too. Any key but 1 to 6 cancels its
+  question and does its usual job. With no latest loop, the number changes nothing.
+- An empty key says that it's empty, in a pause and after the finish too. What `k` or a number says
+  stays on the screen until the next key.
+- A key's name goes by Practice's measures, on the loop as it was kept. Back is a crawl that goes
+  backward, which Practice doesn't tick off.
 - A loop's description is of one lap in still honey, and leaves out any current.
 - Practice ticks off a turn at 15 degrees a lap. Otherwise a crawl takes 0.2 lengths ahead and a
   slide 0.03 sideways, with at most half as much in the other direction. A loop counts in the tick when
@@ -47,8 +67,14 @@ None.
   same time. The file keeps the faster run.
 - A saved run that's damaged, or no longer finishes its course, is reported and left alone. That
   course's new best can't be saved until the file is moved away.
-- A report about a course's file stays until that course is saved. The screen spells out one report,
-  the chosen course's if it has one, and names the other courses that have one.
+- A game reads the kept loops only when it starts. It saves a key as soon as I keep it, and writes no
+  other, so if two open games keep the same key, the later save stays.
+- If the saved loops are damaged, they're reported and left alone, and all six keys start empty. That
+  includes a loop that's empty, isn't closed, has over 24 notches, passes a hinge's limit or starts
+  between notches. Keeping still works, but can't be saved until the file is moved away.
+- A report about a file stays until that file is saved. The screen spells out one report, the chosen
+  course's if it has one or else the kept loops', and names the others that have one.
+- Reports wait until the swimming stops, except that a kept loop can't be saved, which shows at once.
 - A save that fails is reported and tried again. If any still fail at the end, each is printed, and
   the exit code is 1.
 - With nowhere to keep best runs, as when HOME isn't set, the game says so and doesn't start.
