@@ -40,6 +40,13 @@ pub fn Shape.after(self, move: Move) -> Shape {
   Shape { head: @head + move.head, tail: @tail + move.tail }
 }
 
+pub fn after_notch(shape: Shape, notch: Move) -> Shape {
+  Shape {
+    head: shape.head + notch.head * steps_per_notch,
+    tail: shape.tail + notch.tail * steps_per_notch,
+  }
+}
+
 // Returns the moves that retrace these ones.
 pub fn retraced(moves: [Move]) -> List<Move> { moves.reversed().map(move => opposite(move)) }
 

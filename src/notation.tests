@@ -1,6 +1,7 @@
 // Lets tests write a stroke as the keys that make it. A dot is a pause as long as a notch.
 import ./course { Course, courses }
-import ./hinges { Move, steps_per_notch }
+import ./hinges { Move, Shape, steps_per_notch }
+import ./loops { Loop }
 import ./race { Race }
 
 pub fn notches_of(keys: Str) -> List<Move> {
@@ -22,6 +23,13 @@ pub fn raced(course: Course, keys: Str) -> Race {
   var run = Race.new(course)
   for move in moves_of(keys) { run.tick(move) }
   run
+}
+
+pub fn shape_after(keys: Str) -> Shape { raced(courses[0], keys).swimmer.shape }
+
+// The loop that `lap` draws, once `way_in` has been typed from straight.
+pub fn loop_at(way_in: Str, lap: Str) -> Loop {
+  Loop.of(shape_after(way_in), notches_of(lap)) else panic("that isn't a loop")
 }
 
 // Every way to bend the hinges without bending either of them back. These reach every shape that

@@ -1,6 +1,6 @@
 // Turns keys into one move for each tick. A terminal doesn't say when a key is released, so each
 // press plans one notch, and the hinges work through the plan at their own pace.
-import ./hinges { Move, Shape, steps_per_notch }
+import ./hinges { Move, Shape, after_notch, steps_per_notch }
 
 // The chart shows this many notches, and a loop is one that's still on the chart.
 pub const remembered_notches = 24
@@ -84,13 +84,6 @@ pub fn Stroke.upcoming(self) -> List<Move> {
 }
 
 fn Stroke.steps_left(self) -> Size { @notches.size * steps_per_notch - @steps_done }
-
-fn after_notch(shape: Shape, notch: Move) -> Shape {
-  Shape {
-    head: shape.head + notch.head * steps_per_notch,
-    tail: shape.tail + notch.tail * steps_per_notch,
-  }
-}
 
 // The notches since the pen was last at the point where these ones end. If those are the second
 // lobe of a figure of eight that crosses itself there, it's both lobes.
