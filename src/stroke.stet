@@ -1,9 +1,13 @@
 // Turns keys into one move for each tick. A terminal doesn't say when a key is released, so each
 // press plans one notch, and the hinges work through the plan at their own pace.
 import ./hinges { Move, Shape, after_notch, steps_per_notch }
+import ./loops { Loop }
 
 // The chart shows this many notches, and a loop is one that's still on the chart.
 pub const remembered_notches = 24
+
+// `b` and the numbers do something else when they follow themselves.
+type LastKey = undo | number(key: Size, presses: Size) | other
 
 pub type Stroke {
   // Every notch so far, both swum and planned.
@@ -11,23 +15,27 @@ pub type Stroke {
   steps_done: Size = 0,
   // Where the hinges will be at the end of the plan.
   pub readonly planned_shape: Shape = Shape {},
-  // Whether the latest key was the one that reverses a loop. Any other clears this, even if it
-  // plans nothing.
-  is_undoing: Bool = false,
+  // Every key sets this, even if it plans nothing.
+  last_key: LastKey = :other,
+  // While the plan ends in a lap of a kept loop, this many notches are one loop, whatever they
+  // draw.
+  kept_lap_size: Size? = none,
 }
 
 pub fn Stroke.new() -> Stroke { Stroke {} }
 
 // Does nothing if the hinge will already be at its limit, so a key can be held down.
 pub fn Stroke.plan(edit self, notch: Move) {
-  @is_undoing = false
+  @last_key = :other
   if notch is :rest or not @planned_shape.allows(notch) { return }
-  @notches.push(notch)
-  @planned_shape = after_notch(@planned_shape, notch)
+  @extend([notch])
+  @kept_lap_size = none
 }
 
 // The loop that ends where the plan does, which may not have been swum yet.
-pub fn Stroke.latest_loop(self) -> List<Move>? { closing_loop(@notches) }
+pub fn Stroke.latest_loop(self) -> List<Move>? {
+  if @kept_lap_size is some(size) { copy @notches.last_items(size) } else { closing_loop(@notches) }
+}
 
 // The loop that the hinges have just got to the end of, whatever is planned after it.
 pub fn Stroke.swum_loop(self) -> List<Move>? {
@@ -38,28 +46,41 @@ pub fn Stroke.swum_loop(self) -> List<Move>? {
 // Plans another lap of the latest loop, unless more than a lap is waiting already. So holding the
 // key down keeps the swimmer going, without piling up laps.
 pub fn Stroke.repeat_loop(edit self) {
-  @is_undoing = false
+  @last_key = :other
   lap = @latest_loop() else return
-  if @steps_left() > lap.size * steps_per_notch { return }
-  for notch in lap { @plan(notch) }
+  if not @is_more_waiting_than(lap) { @extend(lap) }
 }
 
 // Plans the latest loop the other way round, which undoes a lap of it. That backward lap is then
 // the latest loop, so to undo another is to repeat it.
 pub fn Stroke.reverse_loop(edit self) {
-  if @is_undoing {
+  if @last_key is :undo {
     @repeat_loop()
   } else if @latest_loop() is some(lap) {
-    for notch in hinges.retraced(lap) { @plan(notch) }
+    @extend(hinges.retraced(lap))
   }
 
-  @is_undoing = true
+  @last_key = :undo
+}
+
+// Plans a lap of the loop that's kept on a number key, with a lead-in if the pen will be off it.
+// From the third press in a row, it holds back as `repeat_loop` does.
+pub fn Stroke.swim_kept(edit self, key: Size, kept: read Loop?) {
+  presses = if @last_key is :number(last, earlier) and last == key { earlier + 1 } else { 1 }
+  @last_key = :number(key, presses)
+  lap = kept else return
+  if presses > 2 and @is_more_waiting_than(lap.notches) { return }
+  entry = lap.nearest(@planned_shape)
+  @extend(loops.lead_in(@planned_shape, lap.points[entry]))
+  @extend(lap.lap_from(entry))
+  @kept_lap_size = lap.notches.size
 }
 
 // Drops the plan, apart from a notch that's under way, so the hinges always rest on a notch.
 pub fn Stroke.stop(edit self) {
-  @is_undoing = false
+  @last_key = :other
   begun = @steps_done.ceil_div(steps_per_notch)
+  if begun < @notches.size { @kept_lap_size = none }
   for notch in hinges.retraced(@notches.split_off(begun)) {
     @planned_shape = after_notch(@planned_shape, notch)
   }
@@ -84,6 +105,15 @@ pub fn Stroke.upcoming(self) -> List<Move> {
 }
 
 fn Stroke.steps_left(self) -> Size { @notches.size * steps_per_notch - @steps_done }
+
+fn Stroke.is_more_waiting_than(self, lap: [Move]) -> Bool {
+  @steps_left() > lap.size * steps_per_notch
+}
+
+fn Stroke.extend(edit self, notches: [Move]) {
+  @notches.extend(notches)
+  for notch in notches { @planned_shape = after_notch(@planned_shape, notch) }
+}
 
 // The notches since the pen was last at the point where these ones end. If those are the second
 // lobe of a figure of eight that crosses itself there, it's both lobes.

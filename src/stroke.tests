@@ -1,4 +1,4 @@
-import ./notation { moves_of, notches_of }
+import ./notation { loop_at, moves_of, notches_of, ways_to_bend }
 import ./swimmer { Swimmer }
 
 fn planned(notches: [Move]) -> Stroke {
@@ -109,7 +109,92 @@ test "holding b from rest only ever goes backward, with at most two laps waiting
   expect swum.chunks(way_back.size).all(each_lap => each_lap == way_back)
 }
 
-type Action = plan(Move) | repeat | undo | stop | tick
+// The loop that these notches end in, where they drew it.
+fn drawn_loop(notches: [Move]) -> Loop? {
+  stroke = planned(notches)
+  Loop.of(stroke.planned_shape, try stroke.latest_loop()) else panic("any latest loop can be kept")
+}
+
+// Each notch, with the point that it starts from.
+fn placed(start: Shape, notches: [Move]) -> List<(Shape, Move)> {
+  var shape = start
+  notches.map(notch => (replace(edit shape, after_notch(shape, notch)), notch))
+}
+
+test "from any shape, a number plans what could be typed, and ends in the whole loop, in its place" (
+  notches: List<Move>,
+) {
+  kept = drawn_loop(notches + notches_of(endings())) else return
+  drawn = placed(kept.start(), kept.notches)
+  for keys in ways_to_bend() + [""] {
+    var stroke = planned(notches_of(keys))
+    stroke.swim_kept(0, kept)
+    typed = planned(stroke.notches)
+    expect stroke.upcoming() == typed.upcoming() and stroke.planned_shape == typed.planned_shape
+    swum = placed(Shape {}, stroke.notches).last_items(drawn.size)
+    expect List.filled_by(drawn.size, at => drawn[at..] + drawn[..at]).any(lap => lap == swum)
+    expect stroke.latest_loop() == stroke.notches.last_items(drawn.size)
+  }
+}
+
+test "holding a number from rest never leaves more than its lead-in and two laps waiting" (
+  notches: List<Move>,
+  bends: List<Move>,
+  gaps: List<u8>,
+) {
+  kept = drawn_loop(notches + notches_of(endings())) else return
+  var stroke = planned(bends)
+  _ = stroke.finish()
+  pen = stroke.planned_shape
+  way_in = kept.points.map(point => (point.head - pen.head).abs() + (point.tail - pen.tail).abs())
+  most = (way_in.min() else panic("a loop has points")) + 2 * kept.notches.size * steps_per_notch
+  for ticks in gaps {
+    stroke.swim_kept(0, kept)
+    expect 0 < stroke.upcoming().size <= most
+    for _ in 0..ticks % 40 { _ = stroke.next_move() }
+  }
+}
+
+test "as many laps backward as a number swam forward end where the first lap began" (
+  notches: List<Move>,
+  bends: List<Move>,
+  laps: Laps,
+) {
+  kept = drawn_loop(notches + notches_of(endings())) else return
+  var stroke = planned(bends), moves = List<Move>()
+  for _ in 0..laps {
+    stroke.swim_kept(0, kept)
+    moves.append(stroke.finish())
+  }
+
+  start = Swimmer {}.swum(moves[..moves.size - laps * kept.notches.size * steps_per_notch])
+  for _ in 0..laps {
+    stroke.reverse_loop()
+    moves.append(stroke.finish())
+  }
+
+  expect Swimmer {}.swum(moves) == start
+}
+
+test "a number's lap is one loop until a hinge key or Space changes the plan" {
+  var stroke = planned(notches_of("ddwwaass"))
+  stroke.swim_kept(0, loop_at("", "ssaawwdd"))
+  for _ in 0..each(61, 64) { _ = stroke.next_move() }
+  stroke.stop()
+  expect stroke.latest_loop() == notches_of("ssaawwdd")
+  stroke.repeat_loop()
+  stroke.stop()
+  expect stroke.latest_loop() == notches_of("ddwwaassssaawwdd")
+
+  // This loop starts at the head's limit, and passes its start halfway round.
+  stroke.swim_kept(1, loop_at("dd", "wsws"))
+  stroke.plan(:right)
+  expect stroke.latest_loop() == notches_of("wsws")
+  for notch in notches_of("ad") { stroke.plan(notch) }
+  expect stroke.latest_loop() == notches_of("ad")
+}
+
+type Action = plan(Move) | repeat | undo | stop | number(Bool) | tick
 
 test "the hinges can always follow the plan, and end where it says" (actions: List<Action>) {
   var stroke = Stroke.new(), shape = Shape {}
@@ -119,6 +204,8 @@ test "the hinges can always follow the plan, and end where it says" (actions: Li
       :repeat => stroke.repeat_loop()
       :undo => stroke.reverse_loop()
       :stop => stroke.stop()
+      :number(true) => stroke.swim_kept(0, loop_at("a", "sdwdwasa"))
+      :number(false) => stroke.swim_kept(1, loop_at("", "ddwwaass"))
       :tick => shape = shape.after(stroke.next_move())
     }
   }
