@@ -2,6 +2,7 @@
 import ./attempt { Attempt }
 import ./bests { Bests }
 import ./course { Course, courses }
+import ./kept { Kept }
 import ./race { Race }
 
 pub type App {
@@ -10,6 +11,7 @@ pub type App {
   pub unsaved: Set<Text> = Set(),
   // What last went wrong in loading or saving a course's best run, by the course's title.
   pub warnings: Map<Text, Text> = Map(),
+  pub kept: Kept = Kept.new(),
   pub selected: Size = 0,
   // This is none in the menu.
   pub attempt: Attempt? = none,

@@ -3,12 +3,17 @@ import ./course { Course }
 import ./effect { Effect, Skill }
 import ./ghost { Ghost }
 import ./hinges { Move }
+import ./kept { Kept, Number }
+import ./loops { Loop }
 import ./race { Race }
 import ./stroke { Stroke }
 import ./swimmer { Place }
 
 pub const tick_length = 40ms
 const trail_length = 600
+
+// What `k` or a number has to say.
+pub type Prompt = which_key | kept_on(Number) | no_loop | empty(Number)
 
 pub type Attempt {
   pub readonly race: Race,
@@ -20,6 +25,8 @@ pub type Attempt {
   pub is_paused: Bool = false,
   pub is_new_best: Bool = false,
   pub readonly skills_found: Set<Skill> = Set(),
+  // This lasts until the next key.
+  pub prompt: Prompt? = none,
 }
   // The ghost is level with the player's clock, or else waiting at the end of its run.
   claim if @ghost is some(rival) {
@@ -64,6 +71,21 @@ pub spec fn is_one_tick(before: Attempt, after: Attempt) -> Bool {
 
 pub fn Attempt.loop_effect(self) -> Effect? {
   Effect.of(@stroke.planned_shape, try @stroke.latest_loop())
+}
+
+pub fn Attempt.keep_loop(edit self, edit keys: Kept, key: Number) {
+  notches = @stroke.latest_loop() else {
+    @prompt = :no_loop
+    return
+  }
+
+  keys.keep(key, Loop.of(@stroke.planned_shape, notches) else panic("any latest loop can be kept"))
+  @prompt = :kept_on(key)
+}
+
+pub fn Attempt.swim_kept(edit self, keys: Kept, key: Number) {
+  if not keys.by_key.has(key) { @prompt = :empty(key) }
+  if @is_live() { @stroke.swim_kept(key, keys.by_key.get(key)) }
 }
 
 fn Attempt.extend_trail(edit self) {

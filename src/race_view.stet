@@ -5,6 +5,7 @@ import ./attempt { Attempt, tick_length }
 import ./chart
 import ./effect { Skill }
 import ./hinges { Move }
+import ./kept { Kept, Number }
 import ./palette { on_panel }
 import ./pool
 import ./race { Race }
@@ -18,7 +19,7 @@ const hinge_keys: [(Key, Char, Move); 4] = [
 
 const key_help = " ←→ head  ↑↓ tail  Enter repeat  b undo  Space stop  p pause  r retry  Esc menu"
 
-pub fn show(edit current: Attempt) {
+pub fn show(edit current: Attempt, edit keys: Kept) {
   if current.race.course.is_practice() { practice_heading(current) } else { race_heading(current) }
   ui.row(height: :fill, () => {
     ghost = current.ghost?.race.swimmer
@@ -29,9 +30,24 @@ pub fn show(edit current: Attempt) {
   loop_line(current)
   ui.label(key_help, on_panel(palette.muted))
 
+  number_keys(edit current, edit keys)
   if current.race.is_finished() { return results(current) }
   if ui.is_pressed(:char('p')) { current.is_paused = not current.is_paused }
   if current.is_live() { stroke_keys(edit current) }
+}
+
+// This sees every key first, since any of them ends the prompt.
+fn number_keys(edit current: Attempt, edit keys: Kept) {
+  ui.intercept_keys(event => {
+    if event is not :key(_, _) { return false }
+    is_asked = current.prompt.take() == :which_key
+    :key(:char(typed), :plain) = event else return false
+    key = Number.of(typed.to_digit(10) else return false) else return false
+    if is_asked { current.keep_loop(edit keys, key) } else { current.swim_kept(keys, key) }
+    true
+  })
+
+  if ui.is_pressed(:char('k')) { current.prompt = :which_key }
 }
 
 fn stroke_keys(edit current: Attempt) {

@@ -11,7 +11,11 @@ import ./race_view
 
 pub fn show(edit game: App) {
   ui.column(height: :fill, style: on_panel(palette.text), () => {
-    if edit game.attempt is some(current) { race_view.show(edit current) } else { menu(edit game) }
+    if edit game.attempt is some(current) {
+      race_view.show(edit current, edit game.kept)
+    } else {
+      menu(edit game)
+    }
 
     // A warning would take rows from the pool, so it waits until the swimming stops.
     if not game.is_swimming() { warnings(game) }

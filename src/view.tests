@@ -2,9 +2,9 @@
 
 import extra/tui { Frame }
 import ./chart
-import ./hinges
+import ./hinges { Move }
 import ./inks { cells_in }
-import ./notation { first_crawl, notches_of, raced, route_keys }
+import ./notation { first_crawl, moves_of, notches_of, raced, route_keys, shape_after }
 import ./stroke { Stroke }
 import ./swimmer { Swimmer }
 
@@ -206,6 +206,123 @@ test "in any mix of keys, a first b reverses the loop, and one that follows it i
   }
 }
 
+const five_loops = ["dwaassddw", "ddwwaass", "aassddww", "ssaawwdd", "asdwdwasa"]
+
+// Keeps `five_loops` on the keys 1 to 5 in the Practice Pool, and then picks a course.
+fn Player.with_loops(place: Size = 0) -> Player {
+  var player = Player.on_course(0)
+  for at, keys in five_loops { player.press("{keys}k{at + 1}r") }
+  player.press("\x1b")
+  player.press("s".repeat(place) + "\r")
+  player
+}
+
+fn Player.plan(self) -> List<Move> {
+  @game.attempt?.stroke.upcoming() else panic("the player is in the menu")
+}
+
+test "a number plans a lead-in and a lap, from where the plan ends" {
+  (typed, key, planned) = each(
+    ("", "1", "d" + "waassddw"),
+    ("a", "1", "sddwwaas"),
+    ("aaww", "1", "ds" + "ssddwwaa"),
+    ("aaww", "2", "dd" + "ssddwwaa"),
+    ("dw", "2", "s" + "dwwaassd"),
+  )
+  var player = Player.with_loops()
+  player.press(typed + key)
+  expect player.plan() == moves_of(typed + planned)
+}
+
+test "holding 1 finishes First Crawl in 300 ticks" {
+  var player = Player.with_loops(1)
+  for _ in 0..300 {
+    player.press("1")
+    player.wait(1)
+  }
+
+  expect player.sees(["Finished", "300 ticks"])
+}
+
+test "a race on the number keys has the very run that typing its notches has" {
+  var player = Player.with_loops(2)
+  ticks_left = each(1..4)
+  for key in "112112222113211".chars {
+    player.press("{key}")
+    while player.plan().size > ticks_left and player.game.is_swimming() { player.game.tick() }
+  }
+
+  typed = raced(
+    courses[2],
+    "dwaassddwwaassddwdwwaassdwaassddwwaassddwdwwaassddwwaassddwwaassddwwaassd"
+      + "waassddwwaassddwaaassddwwddwwaassdwaassddwwaassddw",
+  )
+  expect typed.ticks() == 470 and player.game.bests.on("Hairpin") == typed
+}
+
+test "a number's lap doesn't make a figure of eight with the lap before, though typing it does" {
+  var player = Player.with_loops()
+  player.press("2")
+  _ = player.finish_stroke()
+  after_first = player.race().swimmer
+  player.press("4")
+  expect player.sees(["This loop: 0.44 back, 0.14 to the right, turns 34° left"])
+  for (key, planned) in [("\r", "ssaawwdd"), ("b", "aassddww"), ("b", "aassddww")] {
+    _ = player.finish_stroke()
+    player.press(key)
+    expect player.plan() == moves_of(planned)
+  }
+
+  _ = player.finish_stroke()
+  expect player.race().swimmer == after_first
+  player.press("rddwwaassssaawwdd")
+  expect player.sees(["turns 68° left"])
+}
+
+test "a number's lap is one loop though it crosses itself, for Enter, b and k" {
+  var player = Player.with_loops()
+  player.press("5")
+  expect player.plan() == moves_of("dwasasdw")
+  expect player.sees(["This loop: 0.44 ahead, 0.02 to the left"])
+  for (key, planned) in [("\r", "dwasasdw"), ("b", "sawdwdsa"), ("k6r6", "sawdwdsa")] {
+    _ = player.finish_stroke()
+    player.press(key)
+    expect player.plan() == moves_of(planned)
+  }
+}
+
+test "the first two presses of a number in a row plan a lap each, and further ones wait" {
+  (keys, planned, ticks) = each(
+    ("1".repeat(30), "d waassddw waassddw", 68),
+    ("2113", "ddwwaass d waassddw waassddw a aassddww", 136),
+    ("21113", "ddwwaass d waassddw waassddw a aassddww", 136),
+    ("11k6p2p1", "d waassddw waassddw", 68),
+    ("1161", "d waassddw waassddw waassddw", 100),
+    ("11\r1", "d waassddw waassddw waassddw", 100),
+  )
+  var player = Player.with_loops()
+  player.press(keys)
+  expect player.plan() == moves_of(planned.replace(" ", "")) and player.finish_stroke() == ticks
+}
+
+test "a number makes the next b a first one even if it's empty, and keeping a loop doesn't" {
+  (between, planned) = each(("6", "ddwwaass"), ("k6", "wwddssaa"))
+  var player = Player.with_loops()
+  player.press("2b")
+  _ = player.finish_stroke()
+  player.press(between + "b")
+  expect player.plan() == moves_of(planned)
+}
+
+test "Practice ticks off a number's lap as if it were typed, and Space drops it" {
+  var player = Player.with_loops()
+  player.press("21")
+  player.wait(33)
+  player.press(" ")
+  player.wait(50)
+  expect player.sees(["✓ Turn", "· Crawl"]) and player.race().swimmer.shape == shape_after("d")
+}
+
 test "the menu goes round the courses, and Esc comes back to it" {
   var player = Player {}
   expect player.sees(["▶ Practice Pool", "First Crawl    350"])
@@ -355,7 +472,7 @@ test "no keys make the game forget a best that's waiting to be saved" (choices: 
 type Step = key(u8) | wait(u8) | resize(u8, u8)
 
 test "any keys at any size leave the game running" (place: u8, steps: List<Step>) {
-  keys = "wasdwasd\r\rb prn\x1b"
+  keys = "wasdwasd\r\rb prn\x1bkk126"
   var player = Player.on_course(place % courses.size)
   for step in steps.first_items(30) {
     match step {

@@ -1,0 +1,12 @@
+// The loops that the player keeps on the number keys.
+import ./loops { Loop }
+
+pub const key_count = 6
+
+pub type Number = Int where 1 <= it <= key_count
+
+pub type Kept { pub readonly by_key: Map<Number, Loop> = Map() }
+
+pub fn Kept.new() -> Kept { Kept {} }
+
+pub fn Kept.keep(edit self, key: Number, take lap: Loop) { @by_key[key] = lap }
