@@ -28,6 +28,16 @@ pub fn Effect.skill(self) -> Skill? {
   none
 }
 
+// What a kept loop is called on the screen.
+pub fn Effect.name(self) -> Str {
+  match @skill() {
+    some(:crawl) => "Crawl"
+    some(:turn) => if @turn > 0.0 { "Turn L" } else { "Turn R" }
+    some(:slide) => if @left > 0.0 { "Slide L" } else { "Slide R" }
+    none => if (Effect { ..self, ahead: -@ahead }).skill() == :crawl { "Back" } else { "Other" }
+  }
+}
+
 // Leaves out whatever rounds to nothing.
 pub fn Effect.describe(self) -> Text {
   var parts = List<Text>()

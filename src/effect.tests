@@ -16,3 +16,18 @@ test "an effect is described in the swimmer's own terms" {
   expect from_straight("dwsa").describe() == "gets nowhere"
   expect Effect.of(Shape { head: -4, tail: -4 }, notches_of("ddwwaass")).describe() == "0.65 ahead"
 }
+
+test "a loop's name goes by the measures of the skills, and Back by the crawl's" {
+  (ahead, left, turn, name) = each(
+    (0.2, 0.1, 14.9, "Crawl"),
+    (-0.2, -0.1, -14.9, "Back"),
+    (0.5, 0.0, 15.0, "Turn L"),
+    (-0.5, 0.0, -15.0, "Turn R"),
+    (-0.015, 0.03, 0.0, "Slide L"),
+    (0.015, -0.03, 0.0, "Slide R"),
+    (-0.19, 0.0, 0.0, "Other"),
+    (-0.2, 0.11, 0.0, "Other"),
+    (0.0, 0.0, 0.0, "Other"),
+  )
+  expect Effect { ahead, left, turn }.name() == name
+}

@@ -6,6 +6,7 @@ import ./chart
 import ./effect { Skill }
 import ./hinges { Move }
 import ./kept { Kept, Number }
+import ./kept_view
 import ./palette { on_panel }
 import ./pool
 import ./race { Race }
@@ -23,7 +24,14 @@ pub fn show(edit current: Attempt, edit keys: Kept) {
   if current.race.course.is_practice() { practice_heading(current) } else { race_heading(current) }
   ui.row(height: :fill, () => {
     ghost = current.ghost?.race.swimmer
-    ui.canvas((edit frame) => pool.draw(edit frame, current.race, current.trail, ghost))
+
+    // The charts need every row, so anything else takes its rows from the pool.
+    ui.column(width: :fill, () => {
+      ui.canvas((edit frame) => pool.draw(edit frame, current.race, current.trail, ghost))
+      kept_view.names(keys)
+      kept_view.prompt_line(keys, current.prompt)
+    })
+
     ui.column(padding: (1, 0), () => charts(current))
   })
 

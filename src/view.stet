@@ -4,6 +4,7 @@ import extra/term_ui as ui
 import ./app { App }
 import ./attempt { tick_length }
 import ./course { courses }
+import ./kept_view
 import ./palette { on_panel }
 import ./pool
 import ./race { Race }
@@ -54,6 +55,7 @@ fn menu(edit game: App) {
     ui.canvas((edit frame) => pool.draw(edit frame, Race.new(game.course()), [], none))
   })
 
+  if not game.kept.by_key.is_empty() { kept_view.names(game.kept) }
   ui.label(" {game.course().advice}")
   ui.label(" ↑↓ choose  Enter swim  q quit", on_panel(palette.muted))
 

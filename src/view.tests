@@ -221,6 +221,79 @@ fn Player.plan(self) -> List<Move> {
   @game.attempt?.stroke.upcoming() else panic("the player is in the menu")
 }
 
+const five_names = "1 Crawl   2 Turn L  3 Turn R  4 Turn L  5 Crawl"
+const how_to_keep = "k, then 1 to 6, keeps a loop"
+
+test "the keys start empty, and then the menu and every course name those in use" {
+  place = each(0..courses.size)
+  var fresh = Player.on_course(place), player = Player.with_loops(place)
+  expect fresh.sees([how_to_keep]) and fresh.game.kept.by_key.is_empty()
+  expect player.sees([five_names, how_to_keep]) and not player.sees(["Crawl   6"])
+  player.press("\x1b")
+  expect player.sees(["RACING THROUGH HONEY", five_names])
+}
+
+test "k asks which key, and a number replaces what that key had, and says so" {
+  var player = Player.with_loops()
+  for (keys, name) in [("dwaassddwb", "Back"), ("da", "Other"), ("wwaassddddssaaww", "Slide R")] {
+    player.press("r{keys}k")
+    expect player.sees(["which key?"])
+    player.press("6")
+    expect player.sees(["{five_names}   6 {name}", "Kept the loop on key 6."])
+    expect not player.sees([how_to_keep])
+  }
+}
+
+test "with no loop or an empty key it says so, and k works in a pause" {
+  var player = Player.with_loops(1)
+  before = copy player.game.kept
+  player.press("k1")
+  expect player.sees(["There's no loop to keep.", how_to_keep])
+  player.press("6")
+  player.wait(5)
+  expect player.sees(["Key 6 is empty.", " 0 ticks"]) and player.plan().is_empty()
+  player.press("kd1")
+  expect player.game.kept == before and not player.sees(["is empty"])
+  player.press("p2")
+  expect player.plan() == moves_of("d" + "waassddw")
+  player.press("k6")
+  expect player.sees(["6 Crawl", "Paused", " 0 ticks"])
+}
+
+test "any other key cancels the question, even one that has no job" {
+  var player = Player.with_loops()
+  player.press("dak")
+  player.press(each("7", "0", "x", "\t", "\x1b1", "\x1b[C", "p", "r", " "))
+  expect not player.sees(["which key?"])
+  player.press("6")
+  expect player.sees(["Key 6 is empty."])
+}
+
+test "the question waits while the clock runs, and a loop can be kept after the finish" {
+  var player = Player.on_course(1)
+  player.press(first_crawl() + "k")
+  player.wait(300)
+  expect player.sees(["Finished", "300 ticks", "which key?"])
+  player.press("1k2")
+  planned = player.plan()
+  player.press("1")
+  expect player.sees(["1 Crawl   2 Crawl", "300 ticks"]) and player.plan() == planned
+}
+
+// A chart that's at rest in the middle has five rows of five marks.
+fn Player.has_two_whole_charts(edit self) -> Bool {
+  screen = @screen()
+  screen.count("·   ·   ·   ·   ·") == 8 and screen.count("·   ·   ●   ·   ·") == 2
+}
+
+test "at 80 by 24, six of the longest names fit, and both charts are whole" {
+  var player = Player {}
+  player.game.restore_best(raced(courses[1], first_crawl()))
+  player.press("s\rwwaassddddssaawwk1k2k3k4k5k6r")
+  expect player.sees(["1 Slide R 2 Slide R 3 Slide R 4 Slide R 5 Slide R 6 Slide R", "Esc menu"])
+  expect player.has_two_whole_charts()
+}
+
 test "a number plans a lead-in and a lap, from where the plan ends" {
   (typed, key, planned) = each(
     ("", "1", "d" + "waassddw"),
@@ -414,7 +487,7 @@ test "the results give the race's own time, and compare it with the ghost's whol
 
 // Expects the pool and the lower chart to show a ghost that's in the same state as `past`.
 fn Player.expect_ghost(edit self, past: Race) {
-  var water = Frame.new((61, 20)), paper = Frame.new((chart.columns, chart.rows))
+  var water = Frame.new((61, 18)), paper = Frame.new((chart.columns, chart.rows))
   pool.draw(edit water, @race(), [], past.swimmer)
   chart.draw(edit paper, past.swimmer.shape, past.moves, [], palette.ghost_head)
   var expected = Frame.new((80, 24))
