@@ -396,6 +396,112 @@ test "Practice ticks off a number's lap as if it were typed, and Space drops it"
   expect player.sees(["✓ Turn", "· Crawl"]) and player.race().swimmer.shape == shape_after("d")
 }
 
+// A slow model of the keys, which works a plan out afresh by typing all of its notches.
+type Model {
+  notches: List<Move> = [],
+  steps_done: Int = 0,
+  kept: Map<Char, (hinges.Shape, List<Move>)> = Map(),
+  whole_lap: List<Move>? = none,
+  live_keys: List<Char> = [],
+  is_asking: Bool = false,
+  is_paused: Bool = false,
+}
+
+fn Model.typed(self) -> Stroke {
+  var stroke = Stroke.new()
+  for notch in @notches { stroke.plan(notch) }
+  stroke
+}
+
+fn Model.plan(self) -> List<Move> { copy @typed().upcoming()[@steps_done..] }
+
+fn Model.latest_loop(self) -> List<Move>? { @whole_lap else @typed().latest_loop() }
+
+fn Model.press(edit self, key: Char) {
+  if replace(edit @is_asking, key == 'k') and key is '1'..='6' {
+    if @latest_loop() is some(lap) { @kept[key] = (@typed().planned_shape, lap) }
+    return
+  }
+
+  if key == 'p' { @is_paused = not @is_paused }
+  if key is 'p' | 'k' or @is_paused { return }
+  match key {
+    '1'..='6' => @press_number(key)
+    'b' if @live_keys.last() != 'b' => if @latest_loop() is some(lap) {
+      @notches.extend(hinges.retraced(lap))
+      if @whole_lap is not none { @whole_lap = hinges.retraced(lap) }
+    }
+    'b' | '\r' => if @latest_loop() is some(lap) and @plan().size <= 4 * lap.size {
+      @notches.extend(lap)
+    }
+    ' ' => while 4 * (@notches.size - 1) >= @steps_done {
+      _ = @notches.pop()
+      @whole_lap = none
+    }
+    else => if @typed().planned_shape.allows(notches_of("{key}")[0]) {
+      @notches.extend(notches_of("{key}"))
+      @whole_lap = none
+    }
+  }
+
+  @live_keys.push(key)
+}
+
+// Walks to each point of the loop in turn, and takes the first of the shortest ways.
+fn Model.press_number(edit self, key: Char) {
+  (start, notches) = @kept.get(key) else return
+  if @live_keys.last_items(2) == [key, key] and @plan().size > 4 * notches.size { return }
+  pen = @typed().planned_shape
+  var point = start, best: (List<Move>, List<Move>)? = none
+  for at, notch in notches {
+    var way_in = List<Move>(), shape = pen
+    while shape != point {
+      step: Move = if shape.head < point.head {
+        :right
+      } else if shape.head > point.head {
+        :left
+      } else if shape.tail < point.tail {
+        :up
+      } else {
+        :down
+      }
+
+      way_in.push(step)
+      shape = hinges.after_notch(shape, step)
+    }
+
+    if best is none or (best is some((shortest, _)) and way_in.size < shortest.size) {
+      best = (way_in, notches[at..] + notches[..at])
+    }
+
+    point = hinges.after_notch(point, notch)
+  }
+
+  (way_in, lap) = best else panic("a loop has points")
+  @notches.extend(way_in + lap)
+  @whole_lap = lap
+}
+
+test "any mix of keys plans what the model does, and has the same latest loop" (
+  steps: [(u8, u8); 12],
+) {
+  phrases = ["1", "2", "3", "6", "11", "222", "k1", "k2", "k3", "k", "b", "bb", "\r", " ", "p"]
+  strokes = ["d", "ww", "a", "ss", "p1p", "ssaawwdd"]
+  var player = Player.on_course(0), model = Model {}
+  opening = "asdwdwasak1dddwwaassk2"
+  player.press(opening)
+  for key in opening.chars { model.press(key) }
+  for (choice, wait) in steps {
+    keys = (phrases[..] + strokes)[choice % (phrases.size + strokes.size)]
+    player.press(keys)
+    for key in keys.chars { model.press(key) }
+    expect player.plan() == model.plan()
+    expect player.game.attempt?.stroke.latest_loop() == model.latest_loop()
+    for _ in 0..wait { player.game.tick() }
+    if not model.is_paused { model.steps_done += min(Int(wait), model.plan().size) }
+  }
+}
+
 test "the menu goes round the courses, and Esc comes back to it" {
   var player = Player {}
   expect player.sees(["▶ Practice Pool", "First Crawl    350"])
