@@ -1,19 +1,29 @@
-// Keeps each course's best run in a file of its own.
+// Keeps each course's best run in a file of its own, and the kept loops in one more.
 //
-// A file holds only the moves. The time comes from swimming them again, so the two can't disagree.
+// A run's file holds only the moves. The time comes from swimming them again, so the two can't
+// disagree.
 import io
 import json { Json }
 import settings
 import ./course { Course }
-import ./hinges { Move }
+import ./hinges { Bend, Move, Shape }
+import ./kept { Number }
+import ./loops { Loop }
 import ./race { Race }
 
 data SavedRun { moves: List<Move> }
 SavedRun is Json { is_saved = true }
 
-pub type NotARun { file: Text }
+// `head` and `tail` say where the loop starts.
+data SavedLoop { head: Bend, tail: Bend, notches: List<Move> }
+data SavedLoops { by_key: Map<Number, SavedLoop> }
+SavedLoops is Json { is_saved = true }
 
-pub NotARun is Shown {
+const loops_file = "loops.json"
+
+pub type Damaged { file: Text }
+
+pub Damaged is Shown {
   fn text(self) -> LogLine { "{@file} is damaged, so move it away" }
 }
 
@@ -76,6 +86,45 @@ fn decode(contents: [u8], course: Course) -> Race {
     }
   }
 
-  saved = json.decode_saved<SavedRun>(contents) catch _ { fail NotARun { file: file_name(course) } }
-  Race.replayed(course, saved.moves) else fail NotARun { file: file_name(course) }
+  saved = json.decode_saved<SavedRun>(contents) catch _ { fail Damaged { file: file_name(course) } }
+  Race.replayed(course, saved.moves) else fail Damaged { file: file_name(course) }
 }
+
+pub fn load_loops(saves: Path) -> Map<Number, Loop> {
+  contents = io.read("{saves}/{loops_file}") catch io.Error { reason: :missing, .. } {
+    return Map()
+  }
+
+  var by_key = Map<Number, Loop>()
+  for key, saved in decode_loops(contents).by_key {
+    by_key[key] = saved.as_loop() else panic("every loop has been checked")
+  }
+
+  by_key
+}
+
+// The other keys stay as they are in the file, where another game may have saved them. A file that
+// can't be understood is left alone, and this fails.
+pub fn save_loop(saves: Path, key: Number, lap: Loop) {
+  io.make_folders(saves)
+  io.update("{saves}/{loops_file}", contents => with_loop(contents, key, lap))
+}
+
+// Returns what the loops' file should hold once this loop is on this key.
+fn with_loop(contents: [u8]?, key: Number, lap: Loop) -> List<u8> {
+  var saved = if contents is some(had) { decode_loops(had) } else { SavedLoops { by_key: Map() } }
+  saved.by_key[key] = SavedLoop.of(lap)
+  json.encode(saved).into_bytes()
+}
+
+fn decode_loops(contents: [u8]) -> SavedLoops {
+  saved = json.decode_saved<SavedLoops>(contents) catch _ { fail Damaged { file: loops_file } }
+  if saved.by_key.any((_, lap) => lap.as_loop() is none) { fail Damaged { file: loops_file } }
+  saved
+}
+
+fn SavedLoop.of(lap: Loop) -> SavedLoop {
+  SavedLoop { head: lap.start().head, tail: lap.start().tail, notches: lap.notches }
+}
+
+fn SavedLoop.as_loop(self) -> Loop? { Loop.of(Shape { head: @head, tail: @tail }, @notches) }

@@ -2,7 +2,7 @@ import sim
 import system { FakeDisk }
 import tasks
 import ./course { courses }
-import ./notation { first_crawl, moves_of, raced, route_keys }
+import ./notation { first_crawl, loop_at, moves_of, raced, route_keys }
 import ./swimmer { Place }
 
 with Fs, Disk, FileInfo, FileControl = FakeDisk.new()
@@ -77,7 +77,84 @@ test "a file that isn't a finished run is refused, and left alone" {
   )
   io.make_folders("saves")
   io.save(file, contents)
-  expect load("saves", courses[1]) fails NotARun { file: "first-crawl.json" }
-  expect save("saves", run_with(0)) fails NotARun { .. }
+  expect load("saves", courses[1]) fails Damaged { file: "first-crawl.json" }
+  expect save("saves", run_with(0)) fails Damaged { .. }
   expect io.read_text(file) == contents
+}
+
+const loops_path = "saves/loops.json"
+
+fn crawl() -> Loop { loop_at("d", "waassddw") }
+fn turn() -> Loop { loop_at("", "ddwwaass") }
+
+// A file with a good loop on key 1, and this one on `key`.
+fn loops_text(key: Int, start: Str, notches: [Str]) -> Text {
+  good = `[1,{"head":4,"tail":-8,"notches":["up","down"]}]`
+  "\{\"by_key\":[{good},[{key},\{{start},\"notches\":{json.encode(copy notches)}}]]}"
+}
+
+const straight = `"head":0,"tail":0`
+
+test "each key's loop comes back exactly as it was last saved" {
+  expect load_loops("saves").is_empty()
+  longest = loop_at("aaw", "dwas".repeat(6))
+  for (key, lap) in [(6, crawl()), (1, turn()), (6, longest)] { save_loop("saves", key, lap) }
+  expect load_loops("saves") == Map.of_pairs([(1, turn()), (6, longest)])
+}
+
+test "loops that an earlier version saved still load" {
+  io.make_folders("saves")
+  io.save(loops_path, loops_text(6, straight, ["right", "left"]))
+  expect load_loops("saves") == Map.of_pairs([(1, loop_at("dss", "ws")), (6, loop_at("", "da"))])
+}
+
+test "several games that save their keys at the same time lose none" {
+  simulate(() => {
+    is_saved = tasks.map([1, 2, 3], key => {
+      save_loop("saves", key, turn()) catch _ { return false }
+      true
+    })
+
+    found = load_loops("saves") catch io.Error(_) { return }
+    for at, is_there in is_saved {
+      if is_there { expect found.get(at + 1) == turn() }
+    }
+  })
+}
+
+test "a crash or a failing disk leaves a key's old loop or its new one, and the other keys" {
+  for key in [1, 2] { save_loop("saves", key, crawl()) }
+  simulate(() => sim.with_crashes(() => {
+    save_loop("saves", 1, turn()) catch _ {}
+  }))
+
+  Disk.restart(Sim.below(9))
+  found = load_loops("saves")
+  expect (found[1] == crawl() or found[1] == turn()) and found[2] == crawl()
+}
+
+test "a file with any bad loop in it is refused whole, and left alone" {
+  flap: [Str] = ["right", "left"]
+  contents = each(
+    "",
+    "shopping list",
+    "\{}",
+    loops_text(2, straight, []),
+    loops_text(2, straight, ["rest"]),
+    loops_text(2, straight, ["sideways"]),
+    loops_text(2, straight, ["right", "up", "left"]),
+    loops_text(2, straight, List.filled_by(26, at => flap[at % 2])),
+    loops_text(2, `"head":8,"tail":0`, flap),
+    loops_text(2, `"head":0,"tail":12`, flap),
+    loops_text(2, `"head":7,"tail":0`, flap),
+    loops_text(2, `"head":0`, flap),
+    loops_text(0, straight, flap),
+    loops_text(1, straight, flap),
+    loops_text(7, straight, flap),
+  )
+  io.make_folders("saves")
+  io.save(loops_path, contents)
+  expect load_loops("saves") fails Damaged { file: "loops.json" }
+  expect save_loop("saves", 2, turn()) fails Damaged { .. }
+  expect io.read_text(loops_path) == contents
 }
