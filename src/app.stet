@@ -5,11 +5,15 @@ import ./course { Course, courses }
 import ./kept { Kept }
 import ./race { Race }
 
+// The kept loops have this title among the warnings.
+pub const loops_title = "Your loops"
+
 pub type App {
   pub readonly bests: Bests = Bests.new(),
   // The titles of the courses whose best run hasn't been saved yet.
   pub unsaved: Set<Text> = Set(),
-  // What last went wrong in loading or saving a course's best run, by the course's title.
+  // What last went wrong in loading or saving a course's best run, by the course's title, and
+  // likewise for the kept loops.
   pub warnings: Map<Text, Text> = Map(),
   pub kept: Kept = Kept.new(),
   pub selected: Size = 0,

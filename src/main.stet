@@ -7,9 +7,10 @@ import screen_io { ScreenIo }
 import system
 import terminal
 import extra/term_ui as ui
-import ./app { App }
+import ./app { App, loops_title }
 import ./attempt
 import ./course { courses }
+import ./kept { Kept }
 import ./saves
 import ./view
 
@@ -54,6 +55,29 @@ fn save_bests(folder: Path, edit app: App) {
   }
 }
 
+// If the loops can't be loaded, every key starts empty.
+fn load_loops(folder: Path, edit app: App) {
+  by_key = saves.load_loops(folder) catch e {
+    app.warnings[loops_title] = "Can't load your loops: {e}"
+    return
+  }
+
+  app.kept = Kept.new(by_key)
+}
+
+// A key that can't be saved stays in `unsaved`, to be tried again.
+fn save_loops(folder: Path, edit app: App) {
+  for key in app.kept.unsaved.keys() {
+    saves.save_loop(folder, key, app.kept.by_key[key]) catch e {
+      app.warnings[loops_title] = "Can't save your loops: {e}"
+      return
+    }
+
+    _ = app.kept.unsaved.swap_remove(key)
+    _ = app.warnings.swap_remove(loops_title)
+  }
+}
+
 // Takes over the terminal, runs the view until it ends, and then puts the terminal back.
 fn run_on_screen(folder: Path, edit app: App) -> ui.Ending {
   // Starting afresh would forget the bests.
@@ -64,6 +88,12 @@ fn run_on_screen(folder: Path, edit app: App) -> ui.Ending {
       view.show(edit draft)
       if not draft.unsaved.is_empty() and ui.every("save", save_interval) {
         save_bests(folder, edit draft)
+      }
+
+      // A loop is saved at once, and only waits for the timer while there's trouble with the file.
+      if not draft.kept.unsaved.is_empty()
+          and (not draft.warnings.has(loops_title) or ui.every("save loops", save_interval)) {
+        save_loops(folder, edit draft)
       }
     })
   })
@@ -79,13 +109,17 @@ fn main() -> u8 {
     saves.folder() else return io.report(2, "honey: set HOME or XDG_DATA_HOME, for the best runs")
   var app = App.new()
   load_bests(folder, edit app)
+  load_loops(folder, edit app)
   ending = run_on_screen(folder, edit app) catch e {
     return io.report(1, "honey: can't use the terminal: {e}")
   }
 
   save_bests(folder, edit app)
-  if not app.unsaved.is_empty() {
-    for title in app.unsaved {
+  save_loops(folder, edit app)
+  var lost = app.unsaved.keys()
+  if not app.kept.unsaved.is_empty() { lost.push(loops_title) }
+  if not lost.is_empty() {
+    for title in lost {
       Log.line("honey: {system.unquoted_line(app.warnings[title])}")
     }
 

@@ -1,9 +1,10 @@
 // These tests run the real main on a fake terminal. Time is simulated, so waiting takes no time.
 import sockets { FakeSignals }
 import system { FakeDisk, FakeEnv, FakeLog, FakeStdin, FakeStdout }
+import tasks
 import unix { FakeTerminal }
 import ./course { Course }
-import ./notation { first_crawl, loop_keys, moves_of, old_way_round, raced, route_keys }
+import ./notation { first_crawl, loop_at, loop_keys, moves_of, old_way_round, raced, route_keys }
 
 with Env = FakeEnv { vars: Map.of_pairs([("HOME", "/home/bee")]), arguments: [] },
   Fs, Disk, FileInfo, FileControl = FakeDisk.new(),
@@ -225,4 +226,139 @@ test "at the end, it names every best run that's being lost" {
 test "it says so if there's nowhere to keep the best runs" {
   Env.vars = Map()
   expect main() == 2 and Log.lines.any(line => line.contains("set HOME"))
+}
+
+const loops_path: Path = "/home/bee/.local/share/racing-through-honey/loops.json"
+
+// Types these keys, and returns the words that are then on the screen.
+fn words_after(edit game: App, keys: Str) -> Text {
+  var session = ui.Session.new((80, 24))
+  session.send_keys(keys)
+  _ = session.render((edit provider) => with ui.View = edit provider { view.show(edit game) })
+  words_on_screen(edit game)
+}
+
+fn opened_game() -> App {
+  var game = App.new()
+  load_bests(saves_folder, edit game)
+  load_loops(saves_folder, edit game)
+  game
+}
+
+fn keep_five_loops() {
+  Stdin.after(1s, "\rdwaassddwk1rddwwaassk2raassddwwk3rssaawwddk4rasdwdwasak5")
+  Stdin.after(2s, "q")
+  expect main() == 0
+}
+
+test "the loops are there after a restart, and a race on them is saved as if it were typed" {
+  run_as_written()
+  keep_five_loops()
+  expect io.list_names(saves_folder) == ["loops.json"]
+  var restarted = opened_game()
+  for keys in ["", "ss\r"] {
+    expect words_after(edit restarted, keys).contains("1 Crawl 2 Turn L 3 Turn R 4 Turn L 5 Crawl")
+  }
+
+  // Each key after the first comes during the last notch that's planned.
+  Stdin.after(1s, "ss\r1")
+  var planned = 0
+  for at, notches in [9, 8, 8, 8, 8, 8, 8, 8, 8, 8, 8, 9, 8, 9] {
+    planned += notches
+    Stdin.after(1s + attempt.tick_length * (4 * planned - 2), "12112222113211"[at..=at])
+  }
+
+  Stdin.after(25s, "q")
+  expect main() == 0
+  typed = "dwaassddwwaassddwdwwaassdwaassddwwaassddwdwwaassddwwaassddwwaassddwwaassd"
+    + "waassddwwaassddwaaassddwwddwwaassdwaassddwwaassddw"
+  expect saves.load(saves_folder, courses[2]) == raced(courses[2], typed)
+}
+
+test "a loop is saved as soon as it's kept" {
+  run_as_written()
+  Stdin.after(1s, "\rdak6")
+  Stdin.after(2s, "q")
+  _ = tasks.map([true, false], is_playing => if is_playing {
+    expect main() == 0
+  } else {
+    _ = tasks.sleep(1020ms)
+    expect saves.load_loops(saves_folder).get(6) == loop_at("", "da")
+  })
+}
+
+test "two open games save only the keys that were kept in them" {
+  run_as_written()
+  keep_five_loops()
+  var first = opened_game(), second = opened_game()
+  _ = words_after(edit first, "\rdak6")
+  save_loops(saves_folder, edit first)
+  expect not words_after(edit second, "\raassddwwk1").contains("6 Other")
+  save_loops(saves_folder, edit second)
+  var third = opened_game()
+  expect words_on_screen(edit third).contains("1 Turn R 2 Turn L 3 Turn R 4 Turn L 5 Crawl 6 Other")
+
+  // A key that's been saved isn't written again, unless it's kept again.
+  _ = words_after(edit second, "k6")
+  _ = words_after(edit first, "k2")
+  save_loops(saves_folder, edit second)
+  save_loops(saves_folder, edit first)
+  expect opened_game().kept.by_key[6] == loop_at("", "aassddww")
+  _ = words_after(edit first, "k6")
+  save_loops(saves_folder, edit first)
+  expect opened_game().kept.by_key[6] == loop_at("", "da")
+}
+
+test "damaged loops are reported and left alone, and everything else still works" {
+  run_as_written()
+  keep_five_loops()
+  saves.save(saves_folder, raced(courses[2], route_keys(courses[2])))
+  damaged = io.read_text(loops_path).replace(`"up","up"`, `"up"`)
+  io.save(loops_path, damaged)
+  var game = opened_game()
+  words = words_on_screen(edit game)
+  expect words.contains(`Can't load your loops: "loops.json" is damaged`)
+  expect words.contains("Hairpin 650 507") and game.kept.by_key.is_empty()
+  expect words_after(edit game, "\rddwwaassk22").contains("2 Turn L")
+  expect game.attempt?.stroke.upcoming() == moves_of("ddwwaass".repeat(2))
+
+  // Nothing is lost if nothing was kept.
+  Stdin.after(1s, "q")
+  expect main() == 0 and Log.lines.is_empty()
+
+  Stdin.after(1s, "s\rddwwaassk22r" + first_crawl())
+  Stdin.after(15s, "q")
+  expect main() == 1 and saved_ticks() == 300 and io.read_text(loops_path) == damaged
+  expect Log.lines.size == 1 and Log.lines[0].contains("Can't save your loops")
+}
+
+test "a loop that can't be saved is reported in Practice, and is tried again until the very end" {
+  run_as_written()
+  io.make_folders(saves_folder)
+  Stdin.after(1s, "\rdak6k5")
+  quit_at = each(3010ms, 4s)
+  if each(true, false) { Stdin.after(quit_at, "q") } else { Signals.after(quit_at, :term) }
+  _ = tasks.map([true, false], is_playing => if is_playing {
+    _ = main()
+  } else {
+    _ = tasks.sleep(500ms)
+    io.save(loops_path, "shopping list")
+    _ = tasks.sleep(2505ms)
+    io.remove(loops_path)
+    _ = tasks.sleep(500ms)
+    expect saves.load_loops(saves_folder).size == 2
+  })
+
+  expect Stdout.out.contains("Can't save your loops") and Log.lines.is_empty()
+}
+
+test "with a full disk, it names both the loops and the best run that are being lost" {
+  run_as_written()
+  Fs.free_bytes = 0
+  Stdin.after(1s, "s\r" + first_crawl() + "k1")
+  Stdin.after(15s, "q")
+  expect main() == 1
+  for lost in ["Can't save your loops", "Can't save your best run"] {
+    expect Log.lines.any(line => line.contains(lost))
+  }
 }

@@ -20,7 +20,7 @@ const hinge_keys: [(Key, Char, Move); 4] = [
 
 const key_help = " ←→ head  ↑↓ tail  Enter repeat  b undo  Space stop  p pause  r retry  Esc menu"
 
-pub fn show(edit current: Attempt, edit keys: Kept) {
+pub fn show(edit current: Attempt, edit keys: Kept, warnings: fn()) {
   if current.race.course.is_practice() { practice_heading(current) } else { race_heading(current) }
   ui.row(height: :fill, () => {
     ghost = current.ghost?.race.swimmer
@@ -28,6 +28,7 @@ pub fn show(edit current: Attempt, edit keys: Kept) {
     // The charts need every row, so anything else takes its rows from the pool.
     ui.column(width: :fill, () => {
       ui.canvas((edit frame) => pool.draw(edit frame, current.race, current.trail, ghost))
+      warnings()
       kept_view.names(keys)
       kept_view.prompt_line(keys, current.prompt)
     })

@@ -1,7 +1,7 @@
 // Chooses the screen, and has the menu. A view runs again after every key or timer, so the state
 // changes only inside a handler.
 import extra/term_ui as ui
-import ./app { App }
+import ./app { App, loops_title }
 import ./attempt { tick_length }
 import ./course { courses }
 import ./kept_view
@@ -12,14 +12,13 @@ import ./race_view
 
 pub fn show(edit game: App) {
   ui.column(height: :fill, style: on_panel(palette.text), () => {
+    reports = warnings(game)
     if edit game.attempt is some(current) {
-      race_view.show(edit current, edit game.kept)
+      race_view.show(edit current, edit game.kept, () => show_warnings(reports))
     } else {
       menu(edit game)
+      show_warnings(reports)
     }
-
-    // A warning would take rows from the pool, so it waits until the swimming stops.
-    if not game.is_swimming() { warnings(game) }
   })
 
   if game.is_swimming() and ui.every("tick", tick_length) { game.tick() }
@@ -27,14 +26,26 @@ pub fn show(edit game: App) {
   if ui.is_pressed(:char('q')) { ui.quit() }
 }
 
-// There's only room to spell out one, which is the chosen course's if it has one.
-fn warnings(game: App) {
-  titles = game.warnings.keys()
-  shown = titles.first_where(title => title == game.course().title) else titles.first() else return
-  style = on_panel(palette.warning, bold: true)
-  ui.text(game.warnings[shown], style)
+// There's only room to spell out one, which is the chosen course's if it has one, or else the
+// loops'.
+fn warnings(game: App) -> List<Text> {
+  // A warning takes rows from the pool, so it waits until the swimming stops. But a loop is kept
+  // while swimming, and Practice never ends.
+  is_losing_loops = not game.kept.unsaved.is_empty()
+  titles = game.warnings.keys().filter(title => {
+    not game.is_swimming() or (title == loops_title and is_losing_loops)
+  })
+
+  shown =
+    titles.min_by(title => (title != game.course().title, title != loops_title)) else return []
+  var reports: List<Text> = [game.warnings[shown]]
   others = titles.filter(title => title != shown)
-  if not others.is_empty() { ui.text("Also in trouble: {others.join(", ")}", style) }
+  if not others.is_empty() { reports.push("Also in trouble: {others.join(", ")}") }
+  reports
+}
+
+fn show_warnings(reports: [Text]) {
+  for report in reports { ui.text(report, on_panel(palette.warning, bold: true)) }
 }
 
 fn leaving_keys(edit game: App) {

@@ -294,6 +294,23 @@ test "at 80 by 24, six of the longest names fit, and both charts are whole" {
   expect player.has_two_whole_charts()
 }
 
+test "reports leave both charts whole, and wait for a pause unless a kept loop can't be saved" {
+  var player = Player {}
+  player.game.restore_best(raced(courses[1], first_crawl()))
+  for title in courses[2..].map(course => course.title) + [loops_title] {
+    player.game.warnings[title] = "Trouble with {title}, {"and more ".repeat(12)}to the end"
+  }
+
+  player.press("s\r")
+  expect not player.sees(["rouble"])
+  player.press("p")
+  expect player.sees(["Trouble with Your loops", "to the end", "Also in trouble: Hairpin"])
+  expect player.has_two_whole_charts()
+  player.press("pdak1r")
+  expect player.sees(["Trouble with Your loops", "1 Other"]) and not player.sees(["Also"])
+  expect player.has_two_whole_charts()
+}
+
 test "a number plans a lead-in and a lap, from where the plan ends" {
   (typed, key, planned) = each(
     ("", "1", "d" + "waassddw"),

@@ -54,7 +54,12 @@ fn main() {
   play([("sss\rssaawwddddwwaassddwwaassaassddwwddwwaass", "New best!")])
   play([("sss\r", "Ghost"), ("da", "gets nowhere")])
 
-  // The same run with a million ticks of rest in it, which is eleven hours, still loads.
+  // Six of the longest loops are kept, and are there when the game is started again.
+  longest = "d" + "ws".repeat(11) + "a"
+  play([("\r{longest}k1k2k3k4k5k6", "6 Other"), ("rssaawwddddwwaassk1", "1 Turn L")])
+  play([("", "1 Turn L  2 Other"), ("s\r2", "gets nowhere"), ("rdwaassddwk1r1", "1 Crawl")])
+
+  // The saved run with a million ticks of rest in it, which is eleven hours, still loads.
   saved = io.read_text(sidestep_file)
   (first_move, some(others)) = saved.cut(',') else panic("the run has several moves")
   io.save(sidestep_file, "{first_move},{`"rest",`.repeat(1_000_000)}{others}")
