@@ -74,6 +74,25 @@ pub fn Attempt.loop_effect(self) -> Effect? {
 }
 
 pub fn Attempt.keep_loop(edit self, edit keys: Kept, key: Number) {
+  // Keeping plans nothing, leaves the clock alone, and isn't a key between two others.
+  claim identical(self, Attempt { ..old self, prompt: @prompt })
+
+  // The key gets the latest loop, in its place, and waits to be saved. No other key changes.
+  claim if @stroke.latest_loop() is some(latest) {
+    keys.by_key.has(key)
+      and keys.by_key[key].notches == latest
+      and keys.by_key[key].points[0] == @stroke.planned_shape
+      and keys.unsaved.has(key)
+  } else {
+    identical(keys, old keys)
+  }
+
+  claim every other: Number {
+    other == key
+      or (identical(keys.by_key.get(other), (old keys).by_key.get(other))
+        and keys.unsaved.has(other) == (old keys).unsaved.has(other))
+  }
+
   notches = @stroke.latest_loop() else {
     @prompt = :no_loop
     return
@@ -84,6 +103,10 @@ pub fn Attempt.keep_loop(edit self, edit keys: Kept, key: Number) {
 }
 
 pub fn Attempt.swim_kept(edit self, keys: Kept, key: Number) {
+  // A number has no way into the race but the plan, and only while the race is live.
+  claim identical(self, Attempt { ..old self, stroke: @stroke, prompt: @prompt })
+  claim if not @is_live() { identical(@stroke, old @stroke) }
+
   if not keys.by_key.has(key) { @prompt = :empty(key) }
   if @is_live() { @stroke.swim_kept(key, keys.by_key.get(key)) }
 }

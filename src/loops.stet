@@ -7,13 +7,45 @@ pub type Loop {
   // Where the pen is before each notch.
   pub readonly points: List<Shape>,
 }
+  claim 1 <= @notches.size <= 24 and @points.size == @notches.size
+
+  // Each notch leads to the next point, and the last leads back to the first. The points are
+  // Shapes, so none is past a hinge's limit.
+  claim every at in 1..@points.size { leads(@points[at - 1], @notches[at - 1], @points[at]) }
+  claim leads(@points[@points.size - 1], @notches[@notches.size - 1], @points[0])
+  claim every point in @points { is_on_a_notch(point) }
+
+spec fn leads(from: Shape, notch: Move, to: Shape) -> Bool {
+  notch is not :rest
+    and to.head == from.head + notch.head * steps_per_notch
+    and to.tail == from.tail + notch.tail * steps_per_notch
+}
+
+spec fn is_on_a_notch(shape: Shape) -> Bool {
+  shape.head % steps_per_notch == 0 and shape.tail % steps_per_notch == 0
+}
+
+spec fn steps_between(from: Shape, to: Shape) -> Int {
+  max(to.head - from.head, from.head - to.head) + max(to.tail - from.tail, from.tail - to.tail)
+}
 
 // Returns none unless these notches could be typed from `start`, and would make a loop.
 pub fn Loop.of(start: Shape, notches: [Move]) -> Loop? {
+  claim if result is some(lap) { lap.points[0] == start and lap.notches == notches }
+
   if notches.is_empty() or notches.size > stroke.remembered_notches { return none }
   if start.head % steps_per_notch != 0 or start.tail % steps_per_notch != 0 { return none }
   var points = List<Shape>(), shape = start
-  for notch in notches {
+  for at, notch in notches {
+    invariant points.size == at and is_on_a_notch(shape)
+    invariant every point in points { is_on_a_notch(point) }
+    invariant every done in 1..at { leads(points[done - 1], notches[done - 1], points[done]) }
+    invariant if at == 0 {
+      shape == start
+    } else {
+      points[0] == start and leads(points[at - 1], notches[at - 1], shape)
+    }
+
     if notch is :rest or not shape.allows(notch) { return none }
     points.push(shape)
     shape = after_notch(shape, notch)
@@ -26,6 +58,12 @@ pub fn Loop.start(self) -> Shape { @points[0] }
 
 // The position of the point that's fewest notches from the pen. In a tie, it's the earliest.
 pub fn Loop.nearest(self, pen: Shape) -> Size {
+  claim result < @points.size
+  claim every at, point in @points {
+    steps_between(pen, point) > steps_between(pen, @points[result])
+      or (steps_between(pen, point) == steps_between(pen, @points[result]) and at >= result)
+  }
+
   @points.find_min_by(point => (point.head - pen.head).abs() + (point.tail - pen.tail).abs())
     else panic("a loop has points")
 }

@@ -112,6 +112,23 @@ pub fn save_loop(saves: Path, key: Number, lap: Loop) {
 
 // Returns what the loops' file should hold once this loop is on this key.
 fn with_loop(contents: [u8]?, key: Number, lap: Loop) -> List<u8> {
+  // A damaged file is never replaced, and nothing else stops a save.
+  claim fails == (contents is some(had) and decode_loops(had) fails)
+
+  // What's written has this loop on this key, and the other keys just as they were.
+  claim if succeeds {
+    any written: SavedLoops {
+      json.spells(result, written)
+        and written.by_key.get(key)
+          == SavedLoop { head: lap.points[0].head, tail: lap.points[0].tail, notches: lap.notches }
+        and every other: Number {
+          other == key
+            or written.by_key.get(other)
+              == if contents is some(had) { decode_loops(had).by_key.get(other) } else { none }
+        }
+    }
+  }
+
   var saved = if contents is some(had) { decode_loops(had) } else { SavedLoops { by_key: Map() } }
   saved.by_key[key] = SavedLoop.of(lap)
   json.encode(saved).into_bytes()

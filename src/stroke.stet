@@ -66,6 +66,20 @@ pub fn Stroke.reverse_loop(edit self) {
 // Plans a lap of the loop that's kept on a number key, with a lead-in if the pen will be off it.
 // From the third press in a row, it holds back as `repeat_loop` does.
 pub fn Stroke.swim_kept(edit self, key: Size, kept: read Loop?) {
+  spec before = old self
+  spec is_third = before.last_key is :number(last, earlier) and last == key and earlier >= 2
+
+  // It plans nothing, or else a lead-in and then every notch of the loop, from its nearest point.
+  claim if kept is some(lap)
+      and not (is_third and before.steps_left() > lap.notches.size * steps_per_notch) {
+    at = lap.nearest(before.planned_shape)
+    whole = lap.notches[at..] + lap.notches[..at]
+    @notches == before.notches + loops.lead_in(before.planned_shape, lap.points[at]) + whole
+      and @latest_loop() == whole
+  } else {
+    identical(self, Stroke { ..before, last_key: @last_key })
+  }
+
   presses = if @last_key is :number(last, earlier) and last == key { earlier + 1 } else { 1 }
   @last_key = :number(key, presses)
   lap = kept else return
