@@ -33,6 +33,11 @@ spec fn steps_between(from: Shape, to: Shape) -> Int {
 pub fn Loop.of(start: Shape, notches: [Move]) -> Loop? {
   claim if result is some(lap) { lap.points[0] == start and lap.notches == notches }
 
+  // Any loop can be made again from its start and its notches, which are all that's saved.
+  claim every lap: Loop {
+    if lap.points[0] == start and lap.notches == notches { result == lap }
+  }
+
   if notches.is_empty() or notches.size > stroke.remembered_notches { return none }
   if start.head % steps_per_notch != 0 or start.tail % steps_per_notch != 0 { return none }
   var points = List<Shape>(), shape = start
@@ -44,6 +49,12 @@ pub fn Loop.of(start: Shape, notches: [Move]) -> Loop? {
       shape == start
     } else {
       points[0] == start and leads(points[at - 1], notches[at - 1], shape)
+    }
+
+    invariant every lap: Loop {
+      if lap.points[0] == start and lap.notches == notches {
+        points == lap.points[..at] and shape == lap.points[if at < notches.size { at } else { 0 }]
+      }
     }
 
     if notch is :rest or not shape.allows(notch) { return none }
