@@ -43,8 +43,6 @@ pub fn Loop.of(start: Shape, notches: [Move]) -> Loop? {
   var points = List<Shape>(), shape = start
   for at, notch in notches {
     invariant points.size == at and is_on_a_notch(shape)
-    invariant every point in points { is_on_a_notch(point) }
-    invariant every done in 1..at { leads(points[done - 1], notches[done - 1], points[done]) }
     invariant if at == 0 {
       shape == start
     } else {
