@@ -3,7 +3,7 @@ import ./inks { cells_in }
 import ./notation { moves_of, raced }
 
 fn drawn(run: Race) -> Text {
-  var frame = Frame.new((61, 20))
+  var frame = Frame.new((61, 18))
   draw(edit frame, run, [], none)
   frame.text()
 }
