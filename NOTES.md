@@ -9,7 +9,8 @@ None.
    was and wherever I paused. So flapping gets me nowhere.
 3. I move as the drag on my three parts says, and loops can crawl, turn and slide.
 4. A gate counts only when I go between its posts, and only if it's the next one.
-5. My time is the whole number of ticks from my first stroke to the last gate.
+5. My time is the whole number of ticks from my first stroke to the last gate, less any that `g`
+   dropped or spent waiting.
 6. The ghost swims exactly my best run, and a slower run never replaces it.
 7. Every course can be finished within its par, and none by just drifting, however long it lasts,
    even if I flap or steer with one hinge.
@@ -21,6 +22,9 @@ None.
 11. From any shape, and after a restart, a key swims the whole loop that I kept, in the same place
     and direction.
 12. Holding a number from rest never leaves more than its lead-in and two laps waiting.
+13. A race that I finish after `g` has exactly the time and the saved run of swimming it straight
+    through without the part that was dropped.
+14. After `g`, nothing moves and the clock stands still until I plan a notch.
 
 ## Other rules
 - A part drags 8 times as much broadside as edge-on.
@@ -30,8 +34,8 @@ None.
 - A loop is what the pen has drawn since it was last at the same point, if that's within 24 notches.
   The two lobes of a figure of eight are one loop.
 - A number key's lap, without its lead-in, is one loop however it crosses itself or the lap before.
-  That lasts through Enter and `b`, until a hinge key or Space changes the plan. A hinge key at its
-  limit, or Space with nothing to drop, doesn't change it.
+  That lasts through Enter and `b`, until a hinge key or Space changes the plan, or I press `g`. A
+  hinge key at its limit, or Space with nothing to drop, doesn't change it.
 - Enter does nothing while more than one lap is waiting, so holding it doesn't pile up laps.
 - A first `b` plans the latest loop backward, however much is waiting. A `b` that follows a `b` does
   what Enter would, so it goes on backward, even past the laps that were swum forward.
@@ -57,6 +61,15 @@ None.
 - There are no walls, and posts don't block the swimmer. If the next gate is out of sight, an arrow
   points to it. Missing a gate has no penalty but the time to go back.
 - Currents and the ghost wait for the first stroke, and stop in a pause and at the finish.
+- `g` goes back to the end of the latest tick that passed a gate, not counting the tick that the
+  clock is at. With no such tick, it does what `r` does. It ends a pause, and works after the finish.
+- If a gate was passed partway through a notch, that notch isn't dropped. It waits with the rest of
+  the race, and is finished before the next one. Keys plan from its end, as they do after Space.
+- The wait after `g` ends as soon as a key plans a notch, even if Space drops it before it's begun.
+  Until then, the heading says which gate I'm back at.
+- After `g`, the latest loop is found from the pen's line, and the next `b` or number is a first press.
+- `g` after a new best keeps that best, and makes it the ghost at once, as rule 6 asks.
+- Once a gate is passed, the screen and the Finished box say what `g` does, and the pool keeps its size.
 - A race goes on however long the hinges rest, in currents too, and its clock keeps running.
 - If the computer falls behind, the game slows down, and no tick is skipped.
 - Stirred Jar's last gate is the same as First Crawl's, out of the swirl's reach.
