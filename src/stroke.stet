@@ -20,6 +20,8 @@ pub type Stroke {
   // While the plan ends in a lap of a kept loop, this many notches are one loop, whatever they
   // draw.
   kept_lap_size: Size? = none,
+  // While this is true, the hinges stay where they are, even partway through a notch.
+  pub readonly is_held: Bool = false,
 }
 
 pub fn Stroke.new() -> Stroke { Stroke {} }
@@ -100,16 +102,23 @@ pub fn Stroke.stop(edit self) {
   }
 }
 
+// The stroke as if it had been typed by hand up to the notch that's under way, and held there
+// until a key plans another.
+pub fn Stroke.held(take self) -> Stroke {
+  @stop()
+  Stroke { ..self, kept_lap_size: none, is_held: true }
+}
+
 // The move that `next_move` will return.
 pub fn Stroke.peek(self) -> Move {
-  if @steps_left() == 0 { :rest } else { @notches[@steps_done / steps_per_notch] }
+  if @is_held or @steps_left() == 0 { :rest } else { @notches[@steps_done / steps_per_notch] }
 }
 
 pub fn Stroke.next_move(edit self) -> Move {
   claim result == (old self).peek()
 
   move = @peek()
-  if @steps_left() > 0 { @steps_done += 1 }
+  if not @is_held and @steps_left() > 0 { @steps_done += 1 }
   move
 }
 
@@ -125,6 +134,7 @@ fn Stroke.is_more_waiting_than(self, lap: [Move]) -> Bool {
 }
 
 fn Stroke.extend(edit self, notches: [Move]) {
+  if not notches.is_empty() { @is_held = false }
   @notches.extend(notches)
   for notch in notches { @planned_shape = after_notch(@planned_shape, notch) }
 }

@@ -194,7 +194,41 @@ test "a number's lap is one loop until a hinge key or Space changes the plan" {
   expect stroke.latest_loop() == notches_of("ad")
 }
 
-type Action = plan(Move) | repeat | undo | stop | number(Bool) | tick
+test "a held stroke keeps only the notch under way, and finishes it once another is planned" {
+  var stroke = planned(notches_of("ddww"))
+  for _ in 0..5 { _ = stroke.next_move() }
+  stroke = stroke.held()
+
+  // None of these plans a notch, since there's no loop and the head will be at its limit.
+  stroke.plan(:right)
+  stroke.repeat_loop()
+  stroke.reverse_loop()
+  stroke.swim_kept(0, none)
+  stroke.stop()
+  expect stroke.is_held and stroke.next_move() is :rest
+  stroke.plan(:down)
+  expect stroke.finish() == moves_of("ds")[1..]
+}
+
+test "a held stroke finds its loop from the line, and takes b or a number as a first press" {
+  second_lobe = loop_at("", "ssaawwdd")
+  var stroke = planned(notches_of("ddwwaass"))
+  stroke.swim_kept(0, second_lobe)
+  _ = stroke.finish()
+  expect stroke.held().latest_loop() == notches_of("ddwwaassssaawwdd")
+
+  stroke.swim_kept(0, second_lobe)
+  stroke = stroke.held()
+  for _ in 0..3 { stroke.swim_kept(0, second_lobe) }
+  expect stroke.finish() == moves_of("ssaawwdd".repeat(2))
+
+  stroke.reverse_loop()
+  stroke = stroke.held()
+  stroke.reverse_loop()
+  expect stroke.finish() == moves_of("aassddww")
+}
+
+type Action = plan(Move) | repeat | undo | stop | hold | number(Bool) | tick
 
 test "the hinges can always follow the plan, and end where it says" (actions: List<Action>) {
   var stroke = Stroke.new(), shape = Shape {}
@@ -204,6 +238,7 @@ test "the hinges can always follow the plan, and end where it says" (actions: Li
       :repeat => stroke.repeat_loop()
       :undo => stroke.reverse_loop()
       :stop => stroke.stop()
+      :hold => stroke = stroke.held()
       :number(true) => stroke.swim_kept(0, loop_at("a", "sdwdwasa"))
       :number(false) => stroke.swim_kept(1, loop_at("", "ddwwaass"))
       :tick => shape = shape.after(stroke.next_move())
