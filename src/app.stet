@@ -59,6 +59,12 @@ pub fn App.start(edit self) {
   @attempt = Attempt.new(@course(), @bests.on(@course().title))
 }
 
+// With no gate to go back to, this starts the race again.
+pub fn App.retry_from_gate(edit self) {
+  @attempt = @attempt?.back_at_gate(@bests.on(@course().title))
+  if @attempt is none { @start() }
+}
+
 pub fn App.is_swimming(self) -> Bool { @attempt is some(current) and current.is_live() }
 
 pub fn App.tick(edit self) {

@@ -15,9 +15,12 @@ const trail_length = 600
 // What `k` or a number has to say.
 pub type Prompt = which_key | kept_on(Number) | no_loop | empty(Number)
 
+// How things stood at the end of a tick that passed a gate.
+type Checkpoint { race: Race, stroke: Stroke, trail: List<Place> }
+
 pub type Attempt {
   pub readonly race: Race,
-  // The best run as it stood when this attempt began.
+  // The best run as it stood when this attempt began, or last went back to a gate.
   pub readonly ghost: Ghost?,
   pub stroke: Stroke = Stroke.new(),
   // The latest places that the swimmer's center has been.
@@ -27,6 +30,8 @@ pub type Attempt {
   pub readonly skills_found: Set<Skill> = Set(),
   // This lasts until the next key.
   pub prompt: Prompt? = none,
+  // One for each gate that's been passed. They're frozen, since every event copies the attempt.
+  checkpoints: List<Frozen<Checkpoint>> = [],
 }
   // The ghost is level with the player's clock, or else waiting at the end of its run.
   claim if @ghost is some(rival) {
@@ -45,11 +50,14 @@ pub fn Attempt.is_live(self) -> Bool { not @is_paused and not @race.is_finished(
 pub fn Attempt.tick(edit self) {
   claim is_one_tick(old self, self)
 
-  if not @is_live() { return }
+  if not @is_live() or @stroke.is_held { return }
   move = @stroke.next_move()
   @race.tick(move)
   if edit @ghost is some(rival) { rival.catch_up(@race.ticks()) }
   @extend_trail()
+  if @race.gates_passed > @checkpoints.size {
+    @checkpoints.push(Frozen.of(Checkpoint { race: @race, stroke: @stroke, trail: @trail }))
+  }
 
   // A loop counts once the swimmer has got to the end of it.
   if move is not :rest and @stroke.swum_loop() is some(lap) {
@@ -58,15 +66,31 @@ pub fn Attempt.tick(edit self) {
 }
 
 // The race has exactly one tick, in which the hinges make the next move that was planned. It has
-// none in a pause, before the first stroke, or once it's finished.
+// none in a pause, before the first stroke, while it waits at a gate, or once it's finished.
 pub spec fn is_one_tick(before: Attempt, after: Attempt) -> Bool {
   is_stopped = before.is_paused or before.race.is_finished()
   move = before.stroke.peek()
-  is_waiting = before.race.moves.size == 0 and move is :rest
+  is_waiting = before.stroke.is_held or (before.race.moves.size == 0 and move is :rest)
   identical(after.race.course, before.race.course)
     and identical(after.ghost?.run, before.ghost?.run)
     and after.is_paused == before.is_paused
     and after.race.moves == before.race.moves + if is_stopped or is_waiting { [] } else { [move] }
+}
+
+// The attempt as it was at the latest gate before this tick, where it waits for a notch to be
+// planned. Returns none if there's no such gate.
+pub fn Attempt.back_at_gate(self, best: read Race?) -> Attempt? {
+  at = try @checkpoints.find_last_where(passed => passed.race.ticks() < @race.ticks())
+  then = @checkpoints[at]
+  var ghost = if best is some(run) { Ghost.of(run) } else { none }
+  if edit ghost is some(rival) { rival.catch_up(then.race.ticks()) }
+  Attempt {
+    race: then.race,
+    ghost,
+    stroke: then.stroke.held(),
+    trail: then.trail,
+    checkpoints: copy @checkpoints[..=at],
+  }
 }
 
 pub fn Attempt.loop_effect(self) -> Effect? {

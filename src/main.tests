@@ -275,6 +275,23 @@ test "the loops are there after a restart, and a race on them is saved as if it 
   expect saves.load(saves_folder, courses[2]) == raced(courses[2], typed)
 }
 
+test "a race that's finished after g is saved as if swum straight, and is the ghost after a restart" {
+  run_as_written()
+  keep_five_loops()
+  Stdin.after(1s, "s\r" + first_crawl())
+  Stdin.after(1s + attempt.tick_length * 210, " 22")
+  Stdin.after(13s, "g")
+  Stdin.after(18s, "1\r")
+  Stdin.after(20s, "11")
+  Stdin.after(25s, "q")
+  expect main() == 0
+  straight = raced(courses[1], first_crawl())
+  expect saves.load(saves_folder, courses[1]) == straight
+  var restarted = opened_game()
+  expect words_after(edit restarted, "s\r").contains("Best 300")
+  expect restarted.attempt?.ghost?.run == straight
+}
+
 test "a loop is saved as soon as it's kept" {
   run_as_written()
   Stdin.after(1s, "\rdak6")

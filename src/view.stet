@@ -55,6 +55,7 @@ fn leaving_keys(edit game: App) {
   }
 
   if ui.is_pressed(:char('r')) { game.start() }
+  if ui.is_pressed(:char('g')) { game.retry_from_gate() }
   if ui.is_pressed(:escape) { game.attempt = none }
 }
 

@@ -1,6 +1,6 @@
 // A Session runs the view with no terminal.
 
-import extra/tui { Frame }
+import extra/tui { Frame, Run }
 import ./chart
 import ./hinges { Move }
 import ./inks { cells_in }
@@ -263,7 +263,7 @@ test "with no loop or an empty key it says so, and k works in a pause" {
 test "any other key cancels the question, even one that has no job" {
   var player = Player.with_loops()
   player.press("dak")
-  player.press(each("7", "0", "x", "\t", "\x1b1", "\x1b[C", "p", "r", " "))
+  player.press(each("7", "0", "x", "\t", "\x1b1", "\x1b[C", "p", "r", "g", " "))
   expect not player.sees(["which key?"])
   player.press("6")
   expect player.sees(["Key 6 is empty."])
@@ -642,6 +642,160 @@ test "on every course, the pool and the chart show the best run as it was at the
   }
 }
 
+// Holds 1 until the clock gets to this tick.
+fn Player.crawl_until(edit self, tick: Size) {
+  for _ in @race().ticks()..tick {
+    @press("1")
+    @game.tick()
+  }
+
+  expect @race().ticks() == tick
+}
+
+// The pool and the charts, in their colors.
+fn Player.picture(edit self) -> List<List<Run>> { copy @frame().runs()[2..20] }
+
+test "g drops what came after the latest gate, and the race counts as if it were swum straight" {
+  var player = Player.with_loops(1), straight = Player.with_loops(1)
+  straight.crawl_until(200)
+  straight.press(" ")
+  player.crawl_until(210)
+  player.press(" 22")
+  _ = player.finish_stroke()
+  player.press("g")
+  expect player.sees(["Gates 2/3", "200 ticks"]) and player.plan().is_empty()
+  expect player.race() == straight.race() and player.picture() == straight.picture()
+
+  player.press("1")
+  expect player.plan() == moves_of("aassddww")
+  player.crawl_until(300)
+  straight.crawl_until(300)
+  expect player.sees(["Finished", "300 ticks", "New best!"])
+  expect player.game.bests.on("First Crawl") == straight.race()
+}
+
+test "after g, the clock waits through keys that plan nothing" {
+  var player = Player.with_loops(1)
+  player.crawl_until(250)
+  before = copy player.game.kept
+  player.press("g")
+  expect player.game.kept == before
+  for keys in ["", " ", "6", "p", "1p", "k3"] {
+    player.press(keys)
+    player.wait(125)
+    expect player.sees(["200 ticks"])
+  }
+
+  expect player.sees(["3 Crawl"])
+  player.press("\r")
+  expect player.plan() == moves_of("aassddww")
+  player.wait(5)
+  expect player.sees(["205 ticks"])
+}
+
+test "g ends a pause, and the b after it is a first one" {
+  var player = Player.with_loops(1)
+  player.crawl_until(210)
+  player.press("bpg")
+  player.wait(10)
+  expect player.sees(["200 ticks"]) and not player.sees(["Paused"])
+  player.press("b")
+  expect player.plan() == moves_of("ssaawwdd")
+  player.wait(32)
+  expect player.sees(["Gates 2/3", "232 ticks"])
+}
+
+test "each g goes back another gate, and then to a fresh start" {
+  var player = Player.with_loops(1)
+  player.crawl_until(250)
+  for (gates, ticks) in [(2, 200), (1, 101), (0, 0)] {
+    player.press("g")
+    player.wait(10)
+    expect player.sees(["Gates {gates}/3   {ticks} ticks"])
+  }
+
+  var fresh = Player.with_loops(1)
+  fresh.wait(10)
+  expect player.game == fresh.game
+}
+
+test "with no gate before this tick, g does just what r does" {
+  (place, tick) = each((1, 0), (1, 100), (1, 101), (0, 250))
+  var player = Player.with_loops(place), other = Player.with_loops(place)
+  player.crawl_until(tick)
+  other.crawl_until(tick)
+  player.press("g")
+  other.press("r")
+  expect player.game == other.game and player.screen() == other.screen()
+}
+
+test "a notch that was under way at the gate waits too, and is finished before the next" {
+  var player = Player.with_loops(1)
+  player.crawl_until(150)
+  player.press("g ")
+  player.wait(10)
+  expect player.race().ticks() == 101 and player.plan() == moves_of("w")[1..]
+  player.crawl_until(300)
+  expect player.game.bests.on("First Crawl") == raced(courses[1], first_crawl())
+}
+
+test "after g, a current waits, and then carries the swimmer as if it had never stopped" {
+  var player = Player.with_loops(5), straight = Player.with_loops(5)
+  straight.press("ddwwaassasddwwaassddwwaassddwwaa")
+  straight.wait(96)
+  player.press("2a11")
+  player.wait(200)
+  player.press("g")
+  player.wait(50)
+  expect player.sees(["Gates 1/3", "96 ticks"]) and player.race() == straight.race()
+  player.press("1")
+  expect player.plan() == moves_of("ssddwwaa")
+  for _ in 0..50 {
+    player.wait(1)
+    straight.wait(1)
+    expect player.race() == straight.race() and player.picture() == straight.picture()
+  }
+}
+
+test "the ghost goes back with the clock, and g works after a finish that isn't a best" {
+  var player = Player.with_loops(1)
+  player.crawl_until(300)
+  best = player.race()
+  var past = Race.new(courses[1])
+  for move in best.moves[..225] { past.tick(move) }
+  player.press("r1")
+  player.wait(36 + 25)
+  player.crawl_until(280)
+  for _ in 0..2 {
+    player.press("g")
+    player.wait(10)
+    expect player.sees(["Gates 2/3", "225 ticks"]) and not player.sees(["Finished"])
+    expect player.game.attempt?.ghost?.race == past
+    player.expect_ghost(past)
+    player.crawl_until(325)
+    expect player.sees(["Finished", "325 ticks", "25 slower than your ghost"])
+    expect player.game.bests.on("First Crawl") == best and not player.sees(["New best!"])
+  }
+}
+
+test "g after a new best keeps it, and races against it" {
+  (rest, verdict) = each((0, "Level with your ghost"), (4, "4 slower than your ghost"))
+  var player = Player.with_loops(1)
+  if each(true, false) {
+    player.game.restore_best(raced(courses[1], first_crawl(pauses: 9)))
+  }
+
+  player.press("r")
+  player.crawl_until(300)
+  best = player.race()
+  player.press("g1")
+  expect player.sees(["200 ticks", "Best 300"]) and player.game.unsaved.has("First Crawl")
+  player.wait(32 + rest)
+  player.crawl_until(300 + rest)
+  expect player.sees([verdict]) and not player.sees(["New best!"])
+  expect player.game.bests.on("First Crawl") == best
+}
+
 test "the loops that the hints describe find all three skills" {
   var player = Player.on_course(0)
   for keys in ["dwaassddwa", each("ddwwaass", "ssaawwdd"), each("aawwddssssddwwaa", "awdssdwa")] {
@@ -668,7 +822,7 @@ test "no keys make the game forget a best that's waiting to be saved" (choices: 
 type Step = key(u8) | wait(u8) | resize(u8, u8)
 
 test "any keys at any size leave the game running" (place: u8, steps: List<Step>) {
-  keys = "wasdwasd\r\rb prn\x1bkk126"
+  keys = "wasdwasd\r\rb prgn\x1bkk126"
   var player = Player.on_course(place % courses.size)
   for step in steps.first_items(30) {
     match step {
