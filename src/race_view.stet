@@ -19,6 +19,7 @@ const hinge_keys: [(Key, Char, Move); 4] = [
 ]
 
 const key_help = " ←→ head  ↑↓ tail  Enter repeat  b undo  Space stop  p pause  r retry  Esc menu"
+const gate_help = "g retry from gate"
 
 pub fn show(edit current: Attempt, edit keys: Kept, warnings: fn()) {
   if current.race.course.is_practice() { practice_heading(current) } else { race_heading(current) }
@@ -36,7 +37,13 @@ pub fn show(edit current: Attempt, edit keys: Kept, warnings: fn()) {
     ui.column(padding: (1, 0), () => charts(current))
   })
 
-  loop_line(current)
+  // The row of keys is full, so `g` is listed just above its end.
+  ui.row(height: :fixed(1), () => {
+    loop_line(current)
+    ui.spacer()
+    if current.race.gates_passed > 0 { ui.label("{gate_help} ", on_panel(palette.muted)) }
+  })
+
   ui.label(key_help, on_panel(palette.muted))
 
   number_keys(edit current, edit keys)
@@ -87,16 +94,22 @@ fn practice_heading(current: Attempt) {
 
 fn race_heading(current: Attempt) {
   run = current.race
-  ui.row(gap: 3, padding: (1, 0), () => {
-    ui.label(run.course.title, on_panel(palette.player, bold: true))
-    ui.label("Gates {run.gates_passed}/{run.course.gates.size}", on_panel(palette.success))
-    ui.label(run.ticks().with_noun("tick", "ticks"), on_panel(palette.text, bold: true))
-    ui.spacer()
-    if current.ghost is some(rival) {
-      ui.label("Best {rival.run.ticks()}", on_panel(palette.ghost_head))
-    }
+  ui.row(gap: 1, padding: (1, 0), () => {
+    ui.row(gap: 3, () => {
+      ui.label(run.course.title, on_panel(palette.player, bold: true))
+      ui.label("Gates {run.gates_passed}/{run.course.gates.size}", on_panel(palette.success))
+      ui.label(run.ticks().with_noun("tick", "ticks"), on_panel(palette.text, bold: true))
+    })
 
-    ui.label("Par {run.course.par}", on_panel(palette.muted))
+    back_at = if current.stroke.is_held { "Back at gate {run.gates_passed}" } else { "" }
+    ui.label(back_at, on_panel(palette.success, bold: true), align: :center, width: :fill)
+    ui.row(gap: 3, () => {
+      if current.ghost is some(rival) {
+        ui.label("Best {rival.run.ticks()}", on_panel(palette.ghost_head))
+      }
+
+      ui.label("Par {run.course.par}", on_panel(palette.muted))
+    })
   })
 
   ui.label(" {run.course.advice}")
@@ -152,6 +165,7 @@ fn results(current: Attempt) {
       ui.label("New best! It returns as the ghost.", on_panel(palette.success, bold: true))
     }
 
+    ui.label(gate_help, on_panel(palette.muted))
     ui.label("r retry  n next course  Esc menu", on_panel(palette.muted))
   })
 }

@@ -1,6 +1,6 @@
 // A Session runs the view with no terminal.
 
-import extra/tui { Frame, Run }
+import extra/tui { Color, Frame, Run }
 import ./chart
 import ./hinges { Move }
 import ./inks { cells_in }
@@ -663,7 +663,7 @@ test "g drops what came after the latest gate, and the race counts as if it were
   player.press(" 22")
   _ = player.finish_stroke()
   player.press("g")
-  expect player.sees(["Gates 2/3", "200 ticks"]) and player.plan().is_empty()
+  expect player.sees(["Gates 2/3", "200 ticks", "Back at gate 2"]) and player.plan().is_empty()
   expect player.race() == straight.race() and player.picture() == straight.picture()
 
   player.press("1")
@@ -683,12 +683,12 @@ test "after g, the clock waits through keys that plan nothing" {
   for keys in ["", " ", "6", "p", "1p", "k3"] {
     player.press(keys)
     player.wait(125)
-    expect player.sees(["200 ticks"])
+    expect player.sees(["200 ticks", "Back at gate 2"])
   }
 
   expect player.sees(["3 Crawl"])
   player.press("\r")
-  expect player.plan() == moves_of("aassddww")
+  expect player.plan() == moves_of("aassddww") and not player.sees(["Back at"])
   player.wait(5)
   expect player.sees(["205 ticks"])
 }
@@ -794,6 +794,69 @@ test "g after a new best keeps it, and races against it" {
   player.crawl_until(300 + rest)
   expect player.sees([verdict]) and not player.sees(["New best!"])
   expect player.game.bests.on("First Crawl") == best
+}
+
+const gate_help = "g retry from gate"
+
+test "the screen says what g does once a gate is passed, and so does the Finished box" {
+  var player = Player.with_loops(1)
+  player.crawl_until(100)
+  expect not player.sees([gate_help])
+  player.crawl_until(101)
+  expect player.sees([gate_help]) and not player.sees(["Back at"])
+  player.crawl_until(300)
+  expect player.sees(["│  {gate_help}", "r retry  n next course  Esc menu"])
+}
+
+test "at 80 by 24, what's said about g takes nothing else off the screen" {
+  (sixth, last_words) = each(("dwaassddwk6", "6 Crawl"), ("", how_to_keep))
+  hairpin = courses[2]
+  var player = Player.with_loops(2)
+  player.game.restore_best(raced(hairpin, route_keys(hairpin)))
+  player.press(sixth + "r" + route_keys(hairpin))
+  player.wait(150)
+  keys = " ←→ head  ↑↓ tail  Enter repeat  b undo  Space stop  p pause  r retry  Esc menu"
+  for (typed, news) in [("", "150 ticks"), ("k", "which key?"), ("g", "Back at gate 1")] {
+    player.press(typed)
+    expect player.sees([news, gate_help, five_names, last_words, keys, hairpin.advice])
+    expect player.sees(["Hairpin   Gates 1/4", "Best 507   Par 650"]) and not player.sees(["…"])
+    current = player.game.attempt else panic("the player is in the menu")
+    player.expect_chart(3, current.race, player.plan(), palette.player)
+    player.expect_chart(
+      13,
+      current.ghost?.race else panic("it has a ghost"),
+      [],
+      palette.ghost_head,
+    )
+  }
+
+  expect not player.sees(["which key?"])
+}
+
+// Expects the whole chart of this run, from the row `top` down.
+fn Player.expect_chart(edit self, top: Size, run: Race, upcoming: [Move], ink: Color) {
+  var paper = Frame.new((chart.columns, chart.rows))
+  chart.draw(edit paper, run.swimmer.shape, run.moves, upcoming, ink)
+  lines = @screen().lines().map(line => line.pad_end(80).char_list())
+  for row, drawn in paper.text().lines() {
+    expect lines[top + row][62..79] == drawn.pad_end(chart.columns).char_list()
+  }
+}
+
+test "there's room for g beside the longest title, an hour's times and a long description" {
+  var player = Player {}
+  crosscurrents = courses[5]
+  slow = "da" + ".".repeat(25_000) + route_keys(crosscurrents)
+  player.game.restore_best(raced(crosscurrents, slow))
+  player.press("sssss\rda")
+  for _ in 0..100_008 { player.game.tick() }
+  player.press(route_keys(crosscurrents))
+  for _ in 0..150 { player.game.tick() }
+  player.press("g")
+  expect player.sees(["Crosscurrents   Gates 1/3   100,", "Back at gate 1", "Best 100", "Par 650"])
+  expect not player.sees(["…"])
+  player.press("sd" + "aassddww")
+  expect player.sees(["0.44 ahead, 0.14 to the right, turns 34° right", gate_help])
 }
 
 test "the loops that the hints describe find all three skills" {
