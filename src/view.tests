@@ -413,8 +413,10 @@ test "Practice ticks off a number's lap as if it were typed, and Space drops it"
   expect player.sees(["✓ Turn", "· Crawl"]) and player.race().swimmer.shape == shape_after("d")
 }
 
-// A slow model of the keys, which works a plan out afresh by typing all of its notches.
+// A slow model of the keys, which works a plan out afresh by typing all of its notches, and goes
+// back to a gate by swimming the race again.
 type Model {
+  race: Race = Race.new(courses[0]),
   notches: List<Move> = [],
   steps_done: Int = 0,
   kept: Map<Char, (hinges.Shape, List<Move>)> = Map(),
@@ -422,6 +424,8 @@ type Model {
   live_keys: List<Char> = [],
   is_asking: Bool = false,
   is_paused: Bool = false,
+  // While the race waits at a gate, this is how many notches it had got to.
+  notches_at_gate: Size? = none,
 }
 
 fn Model.typed(self) -> Stroke {
@@ -440,6 +444,8 @@ fn Model.press(edit self, key: Char) {
     return
   }
 
+  if key == 'g' { return @go_back() }
+  if @race.is_finished() { return }
   if key == 'p' { @is_paused = not @is_paused }
   if key is 'p' | 'k' or @is_paused { return }
   match key {
@@ -462,6 +468,32 @@ fn Model.press(edit self, key: Char) {
   }
 
   @live_keys.push(key)
+  if @notches_at_gate != @notches.size { @notches_at_gate = none }
+}
+
+fn Model.tick(edit self) {
+  if @is_paused or @race.is_finished() or @notches_at_gate is not none { return }
+  move = @notches.get(@steps_done / 4) else :rest
+  if move is not :rest { @steps_done += 1 }
+  @race.tick(move)
+}
+
+fn Model.go_back(edit self) {
+  var again = Race.new(@race.course), at_gate = Race.new(@race.course)
+  for move in @race.moves {
+    if again.gates_passed > at_gate.gates_passed { at_gate = again }
+    again.tick(move)
+  }
+
+  steps = at_gate.moves.filter(move => move is not :rest)
+  notches = steps.chunks(4).map(notch => notch[0])
+  self = Model {
+    race: at_gate,
+    notches,
+    steps_done: steps.size,
+    kept: @kept,
+    notches_at_gate: if at_gate.gates_passed > 0 { notches.size } else { none },
+  }
 }
 
 // Walks to each point of the loop in turn, and takes the first of the shortest ways.
@@ -516,6 +548,40 @@ test "any mix of keys plans what the model does, and has the same latest loop" (
     expect player.game.attempt?.stroke.latest_loop() == model.latest_loop()
     for _ in 0..wait { player.game.tick() }
     if not model.is_paused { model.steps_done += min(Int(wait), model.plan().size) }
+  }
+}
+
+// The race begins along a known route, since keys at random seldom pass a gate.
+test "any mix of keys with g has the model's race and plan, on courses with and without currents" (
+  course_choice: u8,
+  head_start: u16,
+  steps: [(u8, u8); 10],
+) {
+  phrases = ["g", "g", "gg", "kg", "pg", "g ", "g6", "gd ", "g1", "g111", "gb", "g\r", "gk2", "gw"]
+  others = ["1", "22", "b", "\r", " ", "p", "d", "ss", "1111", "ssaawwdd"]
+  place = [1, 2, 5, 6][course_choice % 4]
+  var player = Player.on_course(place), model = Model { race: Race.new(courses[place]) }
+  opening = "dwaassddwk1gddwwaassk2g" + route_keys(courses[place])
+  player.press(opening)
+  for key in opening.chars { model.press(key) }
+  for _ in 0..100 + head_start % 500 {
+    player.game.tick()
+    model.tick()
+  }
+
+  for (choice, wait) in steps {
+    keys = (phrases[..] + others)[choice % (phrases.size + others.size)]
+    player.press(keys)
+    for key in keys.chars { model.press(key) }
+    expect player.plan() == model.plan()
+    expect player.game.attempt?.stroke.latest_loop() == model.latest_loop()
+    expect player.sees(["Back at gate"]) == (model.notches_at_gate is not none)
+    for _ in 0..wait {
+      player.game.tick()
+      model.tick()
+    }
+
+    expect player.race() == model.race
   }
 }
 
