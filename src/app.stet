@@ -61,6 +61,19 @@ pub fn App.start(edit self) {
 
 // With no gate to go back to, this starts the race again.
 pub fn App.retry_from_gate(edit self) {
+  // It loses no best and no kept loop, and doesn't forget that any has yet to be saved.
+  claim identical(self, App { ..old self, attempt: @attempt })
+
+  // The ghost is the course's best run, even if that's the one that has just been finished.
+  claim @attempt is some(after)
+    and identical(after.ghost?.run, @bests.by_title.get(courses[@selected].title))
+    and if old @attempt is some(before) and race.gates_before(before.race) > 0 {
+      race.is_at_gate(after.race, before.race, race.gates_before(before.race))
+        and after.stroke.is_held
+    } else {
+      identical(after.race.course, courses[@selected]) and after.race.moves.size == 0
+    }
+
   @attempt = @attempt?.back_at_gate(@bests.on(@course().title))
   if @attempt is none { @start() }
 }

@@ -38,6 +38,13 @@ pub type Attempt {
     rival.race.moves.size == min(@race.moves.size, rival.run.moves.size)
   }
 
+  // Each checkpoint is this very race, as it stood when it passed that gate.
+  claim @checkpoints.size == @race.gates_passed
+  claim every at, then in @checkpoints { race.is_at_gate(then.race, @race, at + 1) }
+  claim every at, then in @checkpoints {
+    every earlier in 0..at { @checkpoints[earlier].race.moves.size < then.race.moves.size }
+  }
+
 pub fn Attempt.new(take course: Course, best: read Race?) -> Attempt {
   claim identical(result.race.course, course) and result.race.moves.size == 0
   claim identical(result.ghost?.run, best)
@@ -50,11 +57,14 @@ pub fn Attempt.is_live(self) -> Bool { not @is_paused and not @race.is_finished(
 pub fn Attempt.tick(edit self) {
   claim is_one_tick(old self, self)
 
+  // While it waits at a gate, nothing at all changes.
+  claim if old @stroke.is_held { identical(self, old self) }
+
   if not @is_live() or @stroke.is_held { return }
   move = @stroke.next_move()
   @race.tick(move)
   if edit @ghost is some(rival) { rival.catch_up(@race.ticks()) }
-  @extend_trail()
+  extend_trail(edit @trail, @race.swimmer.place)
   if @race.gates_passed > @checkpoints.size {
     @checkpoints.push(Frozen.of(Checkpoint { race: @race, stroke: @stroke, trail: @trail }))
   }
@@ -74,12 +84,27 @@ pub spec fn is_one_tick(before: Attempt, after: Attempt) -> Bool {
   identical(after.race.course, before.race.course)
     and identical(after.ghost?.run, before.ghost?.run)
     and after.is_paused == before.is_paused
+    and after.stroke.is_held == before.stroke.is_held
     and after.race.moves == before.race.moves + if is_stopped or is_waiting { [] } else { [move] }
 }
 
 // The attempt as it was at the latest gate before this tick, where it waits for a notch to be
 // planned. Returns none if there's no such gate.
 pub fn Attempt.back_at_gate(self, best: read Race?) -> Attempt? {
+  claim (result is none) == (race.gates_before(@race) == 0)
+  claim if result is some(back) {
+    race.is_at_gate(back.race, @race, race.gates_before(@race))
+      and identical(back.ghost?.run, best)
+      and back.stroke.is_held
+      and back.is_live()
+  }
+
+  prove every at, then in @checkpoints {
+    (then.race.moves.size < @race.moves.size) == (at < race.gates_before(@race))
+  } by {
+    race.gates_are_in_order(then.race, @race, at + 1)
+  }
+
   at = try @checkpoints.find_last_where(passed => passed.race.ticks() < @race.ticks())
   then = @checkpoints[at]
   var ghost = if best is some(run) { Ghost.of(run) } else { none }
@@ -135,8 +160,8 @@ pub fn Attempt.swim_kept(edit self, keys: Kept, key: Number) {
   if @is_live() { @stroke.swim_kept(key, keys.by_key.get(key)) }
 }
 
-fn Attempt.extend_trail(edit self) {
-  if @trail.last() == @race.swimmer.place { return }
-  @trail.push(@race.swimmer.place)
-  if @trail.size > trail_length { _ = @trail.remove(0) }
+fn extend_trail(edit trail: List<Place>, place: Place) {
+  if trail.last() == place { return }
+  trail.push(place)
+  if trail.size > trail_length { _ = trail.remove(0) }
 }

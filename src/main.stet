@@ -14,9 +14,11 @@ import ./kept { Kept }
 import ./saves
 import ./view
 
-// The screens can't start or tick a race behind the app's back, which would get round its claims.
+// The screens can't start, tick or rewind a race behind the app's back, which would get round its
+// claims.
 claim never uses attempt.Attempt.new except [App.start]
 claim never uses attempt.Attempt.tick except [App.tick]
+claim never uses attempt.Attempt.back_at_gate except [App.retry_from_gate]
 
 // Races a jointed swimmer through honey.
 data Options is cli.Cli {}

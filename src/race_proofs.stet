@@ -31,6 +31,36 @@ spec fn is_run(course: Course, moves: [Move]) -> Bool {
     and not finishes(course, earlier)
 }
 
+// The gates that had been passed a tick ago.
+pub spec fn gates_before(run: Race) -> Int {
+  if run.moves.size == 0 { 0 } else { gates_after(run.course, run.moves[..run.moves.size - 1]) }
+}
+
+// `then` is `run` as it stood at the end of the very tick that passed this gate, counting from 1.
+pub spec fn is_at_gate(then: Race, run: Race, gate: Int) -> Bool {
+  identical(then.course, run.course)
+    and then.moves.is_prefix_of(run.moves)
+    and then.gates_passed == gate
+    and gates_before(then) == gate - 1
+}
+
+// So the gates that were passed before this tick are just those with an earlier time.
+pub proof fn gates_are_in_order(then: Race, run: Race, gate: Int) {
+  require is_at_gate(then, run, gate)
+
+  claim (then.moves.size < run.moves.size) == (gate <= gates_before(run))
+
+  if then.moves.size < run.moves.size {
+    no_gate_is_lost(run.course, run.moves[..run.moves.size - 1], then.moves.size)
+  }
+}
+
+proof fn no_gate_is_lost(course: Course, moves: [Move], ticks: Int) {
+  require 0 <= ticks <= moves.size
+
+  claim gates_after(course, moves[..ticks]) <= gates_after(course, moves)
+}
+
 // So a replay of a race is in the same place as the race was, with the same gates passed.
 pub proof fn same_moves_same_race(one: Race, other: Race) {
   require identical(one.course, other.course), one.moves == other.moves

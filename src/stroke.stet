@@ -23,6 +23,10 @@ pub type Stroke {
   // While this is true, the hinges stay where they are, even partway through a notch.
   pub readonly is_held: Bool = false,
 }
+  // No key starts a hold. One ends when a notch is planned, and at no other time.
+  claim every method {
+    @is_held == (old @is_held and @notches.size <= old @notches.size)
+  }
 
 pub fn Stroke.new() -> Stroke { Stroke {} }
 
