@@ -7,6 +7,7 @@ import tasks
 import extra/tui
 
 const sidestep_file: Path = "data/racing-through-honey/sidestep.json"
+const sidestep_keys = "ssaawwddddwwaassddwwaassaassddwwddwwaass"
 
 // Plays the program's output on `screen`, which is a terminal emulator, until that shows `text`.
 fn wait_for(terminal: net.Conn, edit screen: tui.Pane, text: Str) {
@@ -51,7 +52,7 @@ fn play(steps: [(Str, Str)]) {
 
 fn main() {
   // A race is finished, and its ghost is there when the game is started again.
-  play([("sss\rssaawwddddwwaassddwwaassaassddwwddwwaass", "New best!")])
+  play([("sss\r{sidestep_keys}", "New best!")])
   play([("sss\r", "Ghost"), ("da", "gets nowhere")])
 
   // Six of the longest loops are kept, and are there when the game is started again.
@@ -64,4 +65,12 @@ fn main() {
   (first_move, some(others)) = saved.cut(',') else panic("the run has several moves")
   io.save(sidestep_file, "{first_move},{`"rest",`.repeat(1_000_000)}{others}")
   play([("sss\r", "Best 1000"), ("da", "gets nowhere")])
+
+  // Against that ghost, g goes back to a gate while swimming, and again after a new best.
+  play([
+    ("sss\r{sidestep_keys}", "Gates 2/3"),
+    ("g", "Back at gate"),
+    ("r{sidestep_keys}", "New best!"),
+    ("g", "Back at gate 2"),
+  ])
 }
