@@ -292,6 +292,17 @@ test "a race that's finished after g is saved as if swum straight, and is the gh
   expect restarted.attempt?.ghost?.run == straight
 }
 
+test "a race outlasts Alt and a letter, and arrow keys whose bytes come 0.1 s apart" {
+  run_as_written()
+  Stdin.after(1s, "s\r" + first_crawl())
+  Stdin.after(7s, "\x1bd")
+  for at, bytes in ["\x1b", "[D", "\x1b", "[D"] { Stdin.after(8s + 100ms * at, bytes) }
+  Stdin.after(10s, "p")
+  Stdin.after(20s, "q")
+  expect main() == 0
+  expect saves.load(saves_folder, courses[1]) == raced(courses[1], first_crawl())
+}
+
 test "a loop is saved as soon as it's kept" {
   run_as_written()
   Stdin.after(1s, "\rdak6")

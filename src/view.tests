@@ -25,8 +25,9 @@ fn Player.frame(edit self) -> Frame {
 
 fn Player.screen(edit self) -> Text { @frame().text() }
 
+// As in the game, Esc and the key after it are two keys.
 fn Player.press(edit self, keys: Str) {
-  @session.send_keys(keys)
+  @session.send_keys(keys, uses_alt: false)
   _ = @screen()
 }
 
@@ -263,7 +264,8 @@ test "with no loop or an empty key it says so, and k works in a pause" {
 test "any other key cancels the question, even one that has no job" {
   var player = Player.with_loops()
   player.press("dak")
-  player.press(each("7", "0", "x", "\t", "\x1b1", "\x1b[C", "p", "r", "g", " "))
+  keys = each("7", "0", "x", "\t", "\x1b1", "\x1b[C", "p", "r", "g", " ")
+  player.session.send_keys(keys, uses_alt: true)
   expect not player.sees(["which key?"])
   player.press("6")
   expect player.sees(["Key 6 is empty."])
@@ -923,6 +925,67 @@ test "there's room for g beside the longest title, an hour's times and a long de
   expect not player.sees(["…"])
   player.press("sd" + "aassddww")
   expect player.sees(["0.44 ahead, 0.14 to the right, turns 34° right", gate_help])
+}
+
+const esc = "\x1b"
+const esc_question = "Paused. Esc again leaves, and p carries on."
+
+fn Player.is_in_menu(edit self) -> Bool { @sees(["RACING THROUGH HONEY"]) }
+
+test "Alt and a letter, or a broken arrow key, only pauses the race" {
+  var player = Player.with_loops(1)
+  player.crawl_until(150)
+  planned = player.plan()
+  for keys in ["{esc}d", esc, "[D", esc, "[D"] {
+    player.press(keys)
+    player.wait(3)
+    expect player.sees(["Paused", "Gates 1/3   150 ticks"]) and player.plan() == planned
+    expect player.sees([esc_question]) == (keys == esc)
+  }
+
+  player.press("p")
+  player.crawl_until(300)
+  expect player.game.bests.on("First Crawl") == raced(courses[1], first_crawl())
+  player.press(esc)
+  expect player.is_in_menu()
+}
+
+test "it takes two Escs to leave a race, and the first one asks" {
+  var player = Player.with_loops(1)
+  player.crawl_until(150)
+  player.press(each("", "p", "k", "g") + esc)
+  ticks = player.race().ticks()
+  player.wait(125)
+  expect player.sees([esc_question, "{ticks} ticks", gate_help, five_names, how_to_keep])
+  expect not player.sees(["which key?"]) and not player.sees(["…"])
+  player.press(esc)
+  expect player.is_in_menu()
+}
+
+test "after Esc at a gate, p goes on waiting, g goes back another, and r starts afresh" {
+  var player = Player.with_loops(1)
+  player.crawl_until(250)
+  for (keys, parts) in [
+    ("g{esc}p", ["200 ticks", "Back at gate 2"]),
+    ("{esc}g", ["101 ticks", "Back at gate 1"]),
+    ("{esc}r", ["Gates 0/3", " 0 ticks"]),
+  ] {
+    player.press(keys)
+    player.wait(10)
+    expect player.sees(parts) and not player.sees(["Paused"]) and not player.sees(["Esc again"])
+  }
+
+  player.press(esc)
+  expect player.is_in_menu()
+}
+
+test "one Esc leaves the Practice Pool, or a race whose clock hasn't started" {
+  (place, keys) = each((0, "dwaassddw"), (1, ""), (1, "p"), (6, "k"))
+  var player = Player.on_course(place)
+  player.press(keys)
+  player.wait(40)
+  player.press(esc)
+  expect player.is_in_menu()
 }
 
 test "the loops that the hints describe find all three skills" {
