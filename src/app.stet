@@ -78,6 +78,24 @@ pub fn App.retry_from_gate(edit self) {
   if @attempt is none { @start() }
 }
 
+pub fn App.escape(edit self) {
+  // It loses no best and no kept loop, and doesn't forget that any has yet to be saved.
+  claim identical(self, App { ..old self, attempt: @attempt })
+
+  // While there's a gate to go and time on the clock, a first Esc does nothing but pause and ask.
+  // Any other goes to the menu.
+  claim if old @attempt is some(before)
+      and before.race.moves.size > 0
+      and before.race.gates_passed < before.race.course.gates.size
+      and not before.is_asked_to_leave {
+    @attempt is some(after) and attempt.is_paused_to_ask(before, after)
+  } else {
+    @attempt is none
+  }
+
+  @attempt = none
+}
+
 pub fn App.is_swimming(self) -> Bool { @attempt is some(current) and current.is_live() }
 
 pub fn App.tick(edit self) {

@@ -30,6 +30,8 @@ pub type Attempt {
   pub readonly skills_found: Set<Skill> = Set(),
   // This lasts until the next key.
   pub prompt: Prompt? = none,
+  // The latest key was an Esc, so another goes to the menu.
+  pub is_asked_to_leave: Bool = false,
   // One for each gate that's been passed. They're frozen, since every event copies the attempt.
   checkpoints: List<Frozen<Checkpoint>> = [],
 }
@@ -86,6 +88,11 @@ pub spec fn is_one_tick(before: Attempt, after: Attempt) -> Bool {
     and after.is_paused == before.is_paused
     and after.stroke.is_held == before.stroke.is_held
     and after.race.moves == before.race.moves + if is_stopped or is_waiting { [] } else { [move] }
+}
+
+// It's paused, as by `p`, and asks whether to leave. Nothing else is different.
+pub spec fn is_paused_to_ask(before: Attempt, after: Attempt) -> Bool {
+  identical(after, Attempt { ..before, is_paused: true, is_asked_to_leave: true })
 }
 
 // The attempt as it was at the latest gate before this tick, where it waits for a notch to be

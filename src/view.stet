@@ -56,7 +56,7 @@ fn leaving_keys(edit game: App) {
 
   if ui.is_pressed(:char('r')) { game.start() }
   if ui.is_pressed(:char('g')) { game.retry_from_gate() }
-  if ui.is_pressed(:escape) { game.attempt = none }
+  if ui.is_pressed(:escape) { game.escape() }
 }
 
 fn menu(edit game: App) {

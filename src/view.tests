@@ -988,6 +988,47 @@ test "one Esc leaves the Practice Pool, or a race whose clock hasn't started" {
   expect player.is_in_menu()
 }
 
+// The steady player presses no Esc, but makes sure that the race is paused where the other does.
+test "in any mix of keys, Esc is a pause with p, unless it follows an Esc or no race is under way" (
+  course_choice: u8,
+  head_start: u16,
+  steps: [(u8, u8); 10],
+) {
+  others = [
+    "p", "p", "g", "r", "k", "1", "6", "b", "d", "\r", " ", "x", "\t", "\x1b[D", "\x1b[1;5C",
+  ]
+  place = course_choice % courses.size
+  var player = Player.on_course(place), steady = Player.on_course(place), last_key = ""
+  for opening in ["dwaassddwk1r", route_keys(courses[place])] {
+    player.press(opening)
+    steady.press(opening)
+  }
+
+  for _ in 0..head_start % 400 {
+    player.game.tick()
+    steady.game.tick()
+  }
+
+  for (choice, wait) in steps {
+    key = if choice % 3 == 0 { esc } else { others[choice / 3 % others.size] }
+    player.press(key)
+    is_under_way = place > 0 and steady.race().ticks() > 0 and not steady.race().is_finished()
+    if key == esc and (last_key == esc or not is_under_way) {
+      expect player.is_in_menu()
+      return
+    }
+
+    // x has no job, but like any key it ends what k asks.
+    steady.press(if key != esc { key } else if steady.game.is_swimming() { "p" } else { "x" })
+    last_key = key
+    player.wait(wait % 8)
+    steady.wait(wait % 8)
+    expect player.sees([esc_question]) == (key == esc)
+    expect player.race() == steady.race() and player.plan() == steady.plan()
+    if key != esc { expect player.game == steady.game }
+  }
+}
+
 test "the loops that the hints describe find all three skills" {
   var player = Player.on_course(0)
   for keys in ["dwaassddwa", each("ddwwaass", "ssaawwdd"), each("aawwddssssddwwaa", "awdssdwa")] {
