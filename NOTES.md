@@ -25,6 +25,8 @@ None.
 13. A race that I finish after `g` has exactly the time and the saved run of swimming it straight
     through without the part that was dropped.
 14. After `g`, nothing moves and the clock stands still until I plan a notch.
+15. One Esc never ends a race that's under way, and if I carry on, the race and its saved run are
+    those of pausing with `p` at that moment.
 
 ## Other rules
 - A part drags 8 times as much broadside as edge-on.
@@ -61,6 +63,9 @@ None.
 - There are no walls, and posts don't block the swimmer. If the next gate is out of sight, an arrow
   points to it. Missing a gate has no penalty but the time to go back.
 - Currents and the ghost wait for the first stroke, and stop in a pause and at the finish.
+- Esc asks before leaving in a pause that `p` began and in the wait after `g` too. The question stays
+  until the next key or paste. Any key but Esc takes it away, and does what it does in any pause. A key
+  that the game can't read, such as the keypad's 5 with Num Lock off, isn't a key.
 - `g` goes back to the end of the latest tick that passed a gate, not counting the tick that the
   clock is at. With no such tick, it does what `r` does. It ends a pause, and works after the finish.
 - If a gate was passed partway through a notch, that notch isn't dropped. It waits with the rest of

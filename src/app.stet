@@ -78,6 +78,7 @@ pub fn App.retry_from_gate(edit self) {
   if @attempt is none { @start() }
 }
 
+// A stray Esc can't be told from one that was meant, so it takes two to leave a race.
 pub fn App.escape(edit self) {
   // It loses no best and no kept loop, and doesn't forget that any has yet to be saved.
   claim identical(self, App { ..old self, attempt: @attempt })
@@ -93,7 +94,13 @@ pub fn App.escape(edit self) {
     @attempt is none
   }
 
-  @attempt = none
+  edit current = @attempt else return
+  if current.race.is_under_way() and not current.is_asked_to_leave {
+    current.is_paused = true
+    current.is_asked_to_leave = true
+  } else {
+    @attempt = none
+  }
 }
 
 pub fn App.is_swimming(self) -> Bool { @attempt is some(current) and current.is_live() }

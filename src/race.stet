@@ -56,6 +56,9 @@ pub fn Race.next_gate(self) -> Gate? { @course.gates.get(@gates_passed) }
 // A course with no gates is never finished.
 pub fn Race.is_finished(self) -> Bool { @gates_passed > 0 and @next_gate() is none }
 
+// The clock has started, and there's a gate to go. So the Practice Pool is never under way.
+pub fn Race.is_under_way(self) -> Bool { @ticks() > 0 and @next_gate() is not none }
+
 pub fn Race.tick(edit self, move: Move) {
   require @swimmer.shape.allows(move)
 

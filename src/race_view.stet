@@ -52,9 +52,11 @@ pub fn show(edit current: Attempt, edit keys: Kept, warnings: fn()) {
   if current.is_live() { stroke_keys(edit current) }
 }
 
-// This sees every key first, since any of them ends the prompt.
+// This sees every key first, since any of them ends the prompt, and any but Esc ends Esc's
+// question.
 fn number_keys(edit current: Attempt, edit keys: Kept) {
   ui.intercept_keys(event => {
+    if event is not :key(:escape, :plain) { current.is_asked_to_leave = false }
     if event is not :key(_, _) { return false }
     is_asked = current.prompt.take() == :which_key
     :key(:char(typed), :plain) = event else return false
@@ -137,7 +139,9 @@ fn titled_chart(title: Str, run: Race, upcoming: [Move], ink: Color) {
 }
 
 fn loop_line(current: Attempt) {
-  if current.is_paused {
+  if current.is_asked_to_leave {
+    ui.label(" Paused. Esc again leaves, and p carries on.", on_panel(palette.success, bold: true))
+  } else if current.is_paused {
     ui.label(" Paused. Press p to carry on.", on_panel(palette.success, bold: true))
   } else if current.loop_effect() is some(lap) {
     ui.label(" This loop: {lap.describe()}", on_panel(palette.player))

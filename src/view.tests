@@ -1066,6 +1066,7 @@ test "any keys at any size leave the game running" (place: u8, steps: List<Step>
   }
 
   player.session.resize((80, 24))
-  player.press("\x1b")
-  expect player.sees(["RACING THROUGH HONEY"])
+  player.press(esc)
+  if player.sees([esc_question]) { player.press(esc) }
+  expect player.is_in_menu()
 }
