@@ -1029,6 +1029,16 @@ test "in any mix of keys, Esc is a pause with p, unless it follows an Esc or no 
   }
 }
 
+test "as gate 1 goes out of sight, the arrow to it takes its place" {
+  (last_keys, has_arrow) = each(("", false), ("d", true), ("dd", true))
+  var player = Player.on_course(1)
+  player.press("dw" + "ssaawwdd".repeat(7) + "ssaaww" + last_keys)
+  _ = player.finish_stroke()
+  pool_rows = player.screen().lines()[2..20].join("\n")
+  expect pool_rows.contains("→ gate") == has_arrow
+  expect pool_rows.count("1") == if has_arrow { 0 } else { 2 }
+}
+
 test "the loops that the hints describe find all three skills" {
   var player = Player.on_course(0)
   for keys in ["dwaassddwa", each("ddwwaass", "ssaawwdd"), each("aawwddssssddwwaa", "awdssdwa")] {
