@@ -1,6 +1,6 @@
 import ./course { courses }
 import ./inks { cells_in }
-import ./notation { moves_of, raced }
+import ./notation { moves_of, raced, route_keys }
 
 fn drawn(run: Race) -> Text {
   var frame = Frame.new((61, 18))
@@ -61,6 +61,56 @@ test "a gate that's out of sight is pointed to" {
   (x, y, pointer) = each((-90.0, 0.0, "← gate"), (90.0, 0.0, "→ gate"), (0.0, 90.0, "↑ gate"))
   far = Course { title: "Far", gates: [Gate.between((x, y - 1.0), (x, y + 1.0))] }
   expect drawn(Race.new(far)).contains(pointer)
+}
+
+// Says what a pool of this size shows of the next gate: its number, an arrow, or neither.
+fn signs_of_gate(run: Race, size: (Int, Int)) -> (Bool, Bool) {
+  var frame = Frame.new(size)
+  draw(edit frame, run, [], none)
+  glyphs = cells_in(frame, [palette.success]).map(((_, _, glyph)) => glyph)
+  (glyphs.has("123456789".char_list()[run.gates_passed]), glyphs.any(glyph => arrows.has(glyph)))
+}
+
+// Eleven of these turns go right round.
+fn keys_away(turns: Size) -> Text { "ddwwaass".repeat(turns) + "dw" + "aassddww".repeat(30) }
+
+// These are the pools of windows of 80 by 24 and 120 by 40.
+test "crawling off in any direction, on any course, every tick shows the next gate or its arrow" {
+  size = each((61, 18), (101, 34))
+  var run = Race.new(courses[each(1..courses.size)])
+  for move in moves_of(keys_away(each(0..11))) {
+    run.tick(move)
+    if run.is_finished() { return }
+    (has_number, has_arrow) = signs_of_gate(run, size)
+    expect has_number or has_arrow
+    if not has_number and has_arrow { return }
+  }
+}
+
+// Reports take rows from the pool, so it can be small even in a window that isn't.
+test "a pool of any size shows the next gate or its arrow, from anywhere on or off the route" (
+  course_choice: u8,
+  on_route: u8,
+  turns: u8,
+  away: u8,
+  columns: u8,
+  rows: u8,
+) {
+  course = courses[1 + course_choice % (courses.size - 1)]
+  keys = route_keys(course).first_bytes(on_route)
+  var run = raced(course, keys)
+  for move in moves_of(keys_away(turns % 11).first_bytes(away)) {
+    if run.swimmer.shape.allows(move) { run.tick(move) }
+  }
+
+  if run.is_finished() { return }
+  for size in [
+    (1 + Int(columns), 1 + Int(rows) % 80),
+    (1 + Int(columns) % 20, 1 + Int(rows) % 10),
+  ] {
+    (has_number, has_arrow) = signs_of_gate(run, size)
+    expect has_number or has_arrow
+  }
 }
 
 test "the camera keeps the swimmer in view, wherever it goes" (x: i32, y: i32, wide: u8, tall: u8) {
