@@ -27,6 +27,7 @@ None.
 14. After `g`, nothing moves and the clock stands still until I plan a notch.
 15. One Esc never ends a race that's under way, and if I carry on, the race and its saved run are
     those of pausing with `p` at that moment.
+16. Whenever there's a next gate, the pool shows it or an arrow to it.
 
 ## Other rules
 - A part drags 8 times as much broadside as edge-on.
@@ -60,8 +61,9 @@ None.
   slide 0.03 sideways, with at most half as much in the other direction. A loop counts in the tick when
   the swimmer gets to the end of it, whatever has been typed ahead.
 - A gate counts from either side, so a swimmer that has missed one can come back through it.
-- There are no walls, and posts don't block the swimmer. If the next gate is out of sight, an arrow
-  points to it. Missing a gate has no penalty but the time to go back.
+- There are no walls, and posts don't block the swimmer. Missing a gate has no penalty but the time to
+  go back.
+- The arrow to the next gate shows unless the gate's middle and a post's number are both in the pool.
 - Currents and the ghost wait for the first stroke, and stop in a pause and at the finish.
 - Esc asks before leaving in a pause that `p` began and in the wait after `g` too. The question stays
   until the next key or paste. Any key but Esc takes it away, and does what it does in any pause. A key

@@ -61,6 +61,13 @@ pub fn Picture.recolor(edit self, point: Point, ink: Color) {
   @cells[y / dots_down * @columns + x / dots_across].ink = ink
 }
 
+pub fn Picture.has(self, point: Point) -> Bool { @dot_at(point) is not none }
+
+pub fn Picture.glyph_at(self, point: Point) -> Char? {
+  (x, y) = try @dot_at(point)
+  if @cells[y / dots_down * @columns + x / dots_across].mark is :glyph(char) { char } else { none }
+}
+
 // Calls `mark` with the middle of each dot in a disc.
 pub fn over_disc(center: Point, radius: F64, mark: fn(Point)) {
   reach = whole(radius) + 1

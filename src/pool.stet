@@ -33,6 +33,7 @@ const arrows: [Char; 8] = ['→', '↗', '↑', '↖', '←', '↙', '↓', '↘
 type Camera { focus: Point, scale: F64, middle: Point }
 
 pub fn draw(edit frame: Frame, run: Race, trail: [Place], ghost: Swimmer?) {
+  if frame.columns == 0 or frame.rows == 0 { return }
   size = vec2(F64(frame.columns * dots_across), F64(frame.rows * dots_down))
   (center, extent) = area_of(run.course)
   camera = Camera.new(size, center, extent, run.swimmer.place.point())
@@ -52,7 +53,7 @@ pub fn draw(edit frame: Frame, run: Race, trail: [Place], ghost: Swimmer?) {
   if run.next_gate() is some(gate) {
     // It's the center that has to go through, and that's off the body when the swimmer is curled.
     canvas.glyph(camera.on_screen(run.swimmer.place.point()), '◆', palette.success)
-    point_toward(edit canvas, camera, gate.middle())
+    if not is_in_sight(canvas, camera, gate) { point_toward(edit canvas, camera, gate.middle()) }
   }
 
   canvas.paint(edit frame)
@@ -129,11 +130,13 @@ fn draw_gate_lines(edit canvas: Picture, camera: Camera, run: Race) {
   }
 }
 
-// A gate's posts show its number until it's passed.
+// A gate's posts show its number until it's passed. In a small pool two gates can share a cell, so
+// the next gate is drawn last.
 fn draw_posts(edit canvas: Picture, camera: Camera, run: Race) {
-  for at, gate in run.course.gates {
+  gates = run.course.gates
+  for at in List.filled_by(gates.size, at => at).sorted_by(at => at == run.gates_passed) {
     mark = if at < run.gates_passed { "✓" } else { "{at + 1}" }
-    for post in camera.posts(gate) { canvas.label(post, mark, gate_color(run, at)) }
+    for post in camera.posts(gates[at]) { canvas.label(post, mark, gate_color(run, at)) }
   }
 }
 
@@ -142,12 +145,18 @@ fn gate_color(run: Race, at: Size) -> Color {
   if at == run.gates_passed { palette.success } else { palette.later_gate }
 }
 
-// Puts an arrow at the edge of the picture if `target` is out of sight.
+// Whether the picture has the gate's middle in it, and a post's number that the ◆ isn't covering.
+// This asks the picture, so that it can't disagree with what was drawn.
+fn is_in_sight(canvas: Picture, camera: Camera, gate: Gate) -> Bool {
+  canvas.has(camera.on_screen(gate.middle()))
+    and camera.posts(gate).any(post => canvas.glyph_at(post) is some(mark) and mark.is_digit())
+}
+
+// Puts an arrow on the way to `target`, and just inside the edge if that's outside the picture.
 fn point_toward(edit canvas: Picture, camera: Camera, target: Point) {
   offset = camera.on_screen(target) - camera.middle
-  overshoot = (offset.abs() / (camera.middle + 0.5)).max_abs_component()
-  if overshoot <= 1.0 { return }
-  edge = camera.middle + offset * (0.92 / overshoot)
+  overshoot = (offset.abs() / camera.middle).max_abs_component()
+  edge = camera.middle + offset * (0.92 / max(overshoot, 1.0))
   canvas.label(edge, "{arrow_for(flipped(offset))} gate", palette.success)
 }
 

@@ -77,10 +77,14 @@ fn keys_away(turns: Size) -> Text { "ddwwaass".repeat(turns) + "dw" + "aassddww"
 // These are the pools of windows of 80 by 24 and 120 by 40.
 test "crawling off in any direction, on any course, every tick shows the next gate or its arrow" {
   size = each((61, 18), (101, 34))
+  turns = each(0..11)
   var run = Race.new(courses[each(1..courses.size)])
-  for move in moves_of(keys_away(each(0..11))) {
+  for move in moves_of(keys_away(turns)) {
     run.tick(move)
     if run.is_finished() { return }
+
+    // The runs with fewer turns have drawn these very ticks.
+    if run.ticks() <= 32 * (turns - 1) { continue }
     (has_number, has_arrow) = signs_of_gate(run, size)
     expect has_number or has_arrow
     if not has_number and has_arrow { return }
@@ -111,6 +115,16 @@ test "a pool of any size shows the next gate or its arrow, from anywhere on or o
     (has_number, has_arrow) = signs_of_gate(run, size)
     expect has_number or has_arrow
   }
+}
+
+test "an empty pool can be drawn" {
+  var frame = Frame.new(each((0, 0), (0, 18), (61, 0)))
+  draw(edit frame, Race.new(courses[each(0..courses.size)]), [], none)
+  expect frame.text().is_blank()
+}
+
+test "in a low pool, a later gate's posts don't cover the next one's" {
+  expect signs_of_gate(Race.new(courses[3]), (61, each(4..=18))) == (true, false)
 }
 
 test "the camera keeps the swimmer in view, wherever it goes" (x: i32, y: i32, wide: u8, tall: u8) {
