@@ -1039,6 +1039,29 @@ test "as gate 1 goes out of sight, the arrow to it takes its place" {
   expect pool_rows.count("1") == if has_arrow { 0 } else { 2 }
 }
 
+test "with Caps Lock on, a race can be chosen, swum, paused, retried and left" {
+  var player = Player {}
+  player.press("S")
+  expect player.sees(["▶ First Crawl"])
+  player.press("\rDWAASSDDWK1")
+  expect player.sees(["1 Crawl"])
+  player.press("bB")
+  expect player.plan() == moves_of("dwaassddw" + "saawwdds".repeat(2))
+  player.press("P")
+  expect player.sees(["Paused"])
+  player.press("R")
+  player.crawl_until(300)
+  player.press("G")
+  expect player.sees(["Back at gate 2"])
+  player.crawl_until(300)
+  player.press("N")
+  expect player.sees(["Hairpin   Gates 0/4"])
+  player.press(esc + "W")
+  expect player.sees(["▶ First Crawl"])
+  player.press("Q")
+  expect player.session.has_quit()
+}
+
 test "the loops that the hints describe find all three skills" {
   var player = Player.on_course(0)
   for keys in ["dwaassddwa", each("ddwwaass", "ssaawwdd"), each("aawwddssssddwwaa", "awdssdwa")] {
