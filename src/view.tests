@@ -1062,6 +1062,31 @@ test "with Caps Lock on, a race can be chosen, swum, paused, retried and left" {
   expect player.session.has_quit()
 }
 
+test "on every screen, every capital does just what its small letter does" {
+  (opening, ticks, last_keys) = each(
+    ("", 0, ""),
+    ("\rdwaassddw", 10, ""),
+    ("s\r", 0, ""),
+    ("s\r{first_crawl()}", 150, ""),
+    ("s\r{first_crawl()}", 150, "p"),
+    ("s\r{first_crawl()}", 150, "k"),
+    ("s\r{first_crawl()}", 150, "g"),
+    ("s\r{first_crawl()}", 150, "b"),
+    ("s\r{first_crawl()}", 150, esc),
+    ("s\r{first_crawl()}", 300, ""),
+  )
+  var before = Player {}
+  before.press(opening)
+  for _ in 0..ticks { before.game.tick() }
+  before.press(last_keys)
+  for letter in "abcdefghijklmnopqrstuvwxyz".chars {
+    var small = Player { game: before.game }, capital = Player { game: before.game }
+    small.press("{letter}")
+    capital.press("{letter.upper_ascii()}")
+    expect capital.game == small.game and capital.session.has_quit() == small.session.has_quit()
+  }
+}
+
 test "the loops that the hints describe find all three skills" {
   var player = Player.on_course(0)
   for keys in ["dwaassddwa", each("ddwwaass", "ssaawwdd"), each("aawwddssssddwwaa", "awdssdwa")] {
