@@ -11,6 +11,7 @@ import ./app { App, loops_title }
 import ./attempt
 import ./course { courses }
 import ./kept { Kept }
+import ./keyboard
 import ./saves
 import ./view
 
@@ -19,6 +20,9 @@ import ./view
 claim never uses attempt.Attempt.new except [App.start]
 claim never uses attempt.Attempt.tick except [App.tick]
 claim never uses attempt.Attempt.back_at_gate except [App.retry_from_gate]
+
+// Nor can they ask for a letter without its capital.
+claim never uses ui.is_pressed except [keyboard.is_pressed]
 
 // Races a jointed swimmer through honey.
 data Options is cli.Cli {}

@@ -7,6 +7,7 @@ import ./effect { Skill }
 import ./hinges { Move }
 import ./kept { Kept, Number }
 import ./kept_view
+import ./keyboard { is_pressed }
 import ./palette { on_panel }
 import ./pool
 import ./race { Race }
@@ -48,7 +49,7 @@ pub fn show(edit current: Attempt, edit keys: Kept, warnings: fn()) {
 
   number_keys(edit current, edit keys)
   if current.race.is_finished() { return results(current) }
-  if ui.is_pressed(:char('p')) { current.is_paused = not current.is_paused }
+  if is_pressed(:char('p')) { current.is_paused = not current.is_paused }
   if current.is_live() { stroke_keys(edit current) }
 }
 
@@ -65,17 +66,17 @@ fn number_keys(edit current: Attempt, edit keys: Kept) {
     true
   })
 
-  if ui.is_pressed(:char('k')) { current.prompt = :which_key }
+  if is_pressed(:char('k')) { current.prompt = :which_key }
 }
 
 fn stroke_keys(edit current: Attempt) {
   for (arrow, letter, notch) in hinge_keys {
-    if ui.is_pressed(arrow) or ui.is_pressed(:char(letter)) { current.stroke.plan(notch) }
+    if is_pressed(arrow) or is_pressed(:char(letter)) { current.stroke.plan(notch) }
   }
 
-  if ui.is_pressed(:enter) { current.stroke.repeat_loop() }
-  if ui.is_pressed(:char('b')) { current.stroke.reverse_loop() }
-  if ui.is_pressed(:char(' ')) { current.stroke.stop() }
+  if is_pressed(:enter) { current.stroke.repeat_loop() }
+  if is_pressed(:char('b')) { current.stroke.reverse_loop() }
+  if is_pressed(:char(' ')) { current.stroke.stop() }
 }
 
 fn practice_heading(current: Attempt) {

@@ -5,6 +5,7 @@ import ./app { App, loops_title }
 import ./attempt { tick_length }
 import ./course { courses }
 import ./kept_view
+import ./keyboard { is_pressed }
 import ./palette { on_panel }
 import ./pool
 import ./race { Race }
@@ -23,7 +24,7 @@ pub fn show(edit game: App) {
 
   if game.is_swimming() and ui.every("tick", tick_length) { game.tick() }
   if game.attempt is not none { leaving_keys(edit game) }
-  if ui.is_pressed(:char('q')) { ui.quit() }
+  if is_pressed(:char('q')) { ui.quit() }
 }
 
 // There's only room to spell out one, which is the chosen course's if it has one, or else the
@@ -49,14 +50,14 @@ fn show_warnings(reports: [Text]) {
 }
 
 fn leaving_keys(edit game: App) {
-  if game.attempt is some(current) and current.race.is_finished() and ui.is_pressed(:char('n')) {
+  if game.attempt is some(current) and current.race.is_finished() and is_pressed(:char('n')) {
     game.move_selection(1)
     game.start()
   }
 
-  if ui.is_pressed(:char('r')) { game.start() }
-  if ui.is_pressed(:char('g')) { game.retry_from_gate() }
-  if ui.is_pressed(:escape) { game.escape() }
+  if is_pressed(:char('r')) { game.start() }
+  if is_pressed(:char('g')) { game.retry_from_gate() }
+  if is_pressed(:escape) { game.escape() }
 }
 
 fn menu(edit game: App) {
@@ -71,9 +72,9 @@ fn menu(edit game: App) {
   ui.label(" {game.course().advice}")
   ui.label(" ↑↓ choose  Enter swim  q quit", on_panel(palette.muted))
 
-  if ui.is_pressed(:up) or ui.is_pressed(:char('w')) { game.move_selection(-1) }
-  if ui.is_pressed(:down) or ui.is_pressed(:char('s')) { game.move_selection(1) }
-  if ui.is_pressed(:enter) { game.start() }
+  if is_pressed(:up) or is_pressed(:char('w')) { game.move_selection(-1) }
+  if is_pressed(:down) or is_pressed(:char('s')) { game.move_selection(1) }
+  if is_pressed(:enter) { game.start() }
 }
 
 fn course_list(game: App) {

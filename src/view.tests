@@ -1044,9 +1044,10 @@ test "with Caps Lock on, a race can be chosen, swum, paused, retried and left" {
   player.press("S")
   expect player.sees(["▶ First Crawl"])
   player.press("\rDWAASSDDWK1")
-  expect player.sees(["1 Crawl"])
+  expect player.sees(["1 Crawl"]) and player.plan() == moves_of("dwaassddw")
+  _ = player.finish_stroke()
   player.press("bB")
-  expect player.plan() == moves_of("dwaassddw" + "saawwdds".repeat(2))
+  expect player.plan() == moves_of("saawwdds".repeat(2))
   player.press("P")
   expect player.sees(["Paused"])
   player.press("R")
