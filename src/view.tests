@@ -1088,6 +1088,23 @@ test "on every screen, every capital does just what its small letter does" {
   }
 }
 
+test "a loop at a threshold is named and ticked off by the figures on the screen" {
+  (keys, figures, name, ticked) = each(
+    ("assawddsdwaw", "0.07 ahead, 0.03 to the left, turns 15° left", "Turn L", "✓ Turn"),
+    ("assdddwwaa", "0.20 ahead, 0.09 to the left, turns 10° right", "Crawl", "✓ Crawl"),
+    ("saawwwddss", "0.20 back, 0.09 to the left, turns 10° left", "Back", ""),
+    ("ddwaasssddwww", "0.20 ahead, 0.10 to the left, turns 10° left", "Crawl", "✓ Crawl"),
+    ("awdssdwa", "to the left", "Slide L", "✓ Slide"),
+    ("ddwwaass", "turns 34° left", "Turn L", "✓ Turn"),
+    ("da", "gets nowhere", "Other", ""),
+  )
+  var player = Player.on_course(0)
+  player.press(keys + "k1")
+  _ = player.finish_stroke()
+  expect player.sees([figures, "1 {name}", ticked])
+  expect player.sees(["✓"]) == not ticked.is_empty()
+}
+
 test "the loops that the hints describe find all three skills" {
   var player = Player.on_course(0)
   for keys in ["dwaassddwa", each("ddwwaass", "ssaawwdd"), each("aawwddssssddwwaa", "awdssdwa")] {
