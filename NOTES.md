@@ -28,6 +28,7 @@ None.
 15. One Esc never ends a race that's under way, and if I carry on, the race and its saved run are
     those of pausing with `p` at that moment.
 16. Whenever there's a next gate, the pool shows it or an arrow to it.
+17. A loop's name, and the skill that it ticks off, agree with its figures as the screen rounds them.
 
 ## Other rules
 - A part drags 8 times as much broadside as edge-on.
@@ -58,8 +59,9 @@ None.
   backward, which Practice doesn't tick off.
 - A loop's description is of one lap in still honey, and leaves out any current.
 - Practice ticks off a turn at 15 degrees a lap. Otherwise a crawl takes 0.2 lengths ahead and a
-  slide 0.03 sideways, with at most half as much in the other direction. A loop counts in the tick when
-  the swimmer gets to the end of it, whatever has been typed ahead.
+  slide 0.03 sideways, with at most half as much in the other direction. A figure that the description
+  leaves out counts as 0. A loop counts in the tick when the swimmer gets to the end of it, whatever
+  has been typed ahead.
 - A gate counts from either side, so a swimmer that has missed one can come back through it.
 - There are no walls, and posts don't block the swimmer. Missing a gate has no penalty but the time to
   go back.

@@ -20,8 +20,12 @@ test "an effect is described in the swimmer's own terms" {
 
 test "a loop's name goes by the measures of the skills, and Back by the crawl's" {
   (ahead, left, turn, name) = each(
-    (0.2, 0.1, 14.9, "Crawl"),
-    (-0.2, -0.1, -14.9, "Back"),
+    (0.2, 0.1, 14.4, "Crawl"),
+    (-0.2, -0.1, -14.4, "Back"),
+    (0.2, 0.1, 14.9, "Turn L"),
+    (-0.2, -0.1, -14.9, "Turn R"),
+    (0.196, 0.104, 0.0, "Crawl"),
+    (0.016, 0.034, 0.0, "Other"),
     (0.5, 0.0, 15.0, "Turn L"),
     (-0.5, 0.0, -15.0, "Turn R"),
     (-0.015, 0.03, 0.0, "Slide L"),
@@ -30,7 +34,14 @@ test "a loop's name goes by the measures of the skills, and Back by the crawl's"
     (-0.2, 0.11, 0.0, "Other"),
     (0.0, 0.0, 0.0, "Other"),
   )
-  expect Effect { ahead, left, turn }.name() == name
+  expect Effect.rounded(ahead, left, turn).name() == name
+}
+
+test "each figure is the nearest one, even beside a tie, and is left out if that's 0" {
+  ahead = F64(each(-250..=250) * 5) / 1000.0
+  words = "{ahead.abs().to_fixed(2)} {if ahead > 0.0 { "ahead" } else { "back" }}"
+  expect Effect.rounded(ahead, -0.0049, 0.49).describe()
+    == if ahead == 0.0 { "gets nowhere" } else { words }
 }
 
 // Reads the figures off a description as a player would, in hundredths of a length and in degrees.
