@@ -2,6 +2,7 @@
 
 import extra/tui { Color, Frame, Run }
 import ./chart
+import ./course { Course }
 import ./hinges { Move }
 import ./inks { cells_in }
 import ./notation { first_crawl, moves_of, notches_of, raced, route_keys, shape_after }
@@ -1103,6 +1104,22 @@ test "a loop at a threshold is named and ticked off by the figures on the screen
   _ = player.finish_stroke()
   expect player.sees([figures, "1 {name}", ticked])
   expect player.sees(["✓"]) == not ticked.is_empty()
+}
+
+// Finishes a course with no currents in this many ticks, by resting after the first notch.
+fn finished_in(course: Course, keys: Str, ticks: Size) -> Race {
+  moves = raced(course, keys).moves
+  rest = List.filled(ticks - moves.size, Move.rest)
+  Race.replayed(course, moves[..4] + rest + moves[4..]) else panic("those keys finish it")
+}
+
+test "the menu shows a very long best whole, and apart from the par" {
+  best = each(100_120, 1_000_120)
+  var player = Player {}
+  player.game.restore_best(raced(courses[1], first_crawl()))
+  player.game.restore_best(finished_in(courses[3], route_keys(courses[3]), best))
+  words = player.screen().words().list().join(" ")
+  expect words.contains("First Crawl 350 300") and words.contains("Sidestep 380 {best}")
 }
 
 test "the loops that the hints describe find all three skills" {
