@@ -1122,6 +1122,30 @@ test "the menu shows a very long best whole, and apart from the par" {
   expect words.contains("First Crawl 350 300") and words.contains("Sidestep 380 {best}")
 }
 
+// The menu goes by a run's title, so First Crawl's gates can stand in for any course's.
+test "on any row, a best of up to eight digits is whole, apart, and ends under the end of Best" {
+  ticks = each(999, 1000, 99_999, 100_000, 9_999_999, 10_000_000)
+  slow = if ticks < 1_000_000 { each(1..courses.size) } else { 5 }
+  var player = Player {}
+  for at, course in courses {
+    if course.is_practice() { continue }
+    stand_in = Course { ..courses[1], title: course.title }
+    player.game.restore_best(
+      finished_in(stand_in, first_crawl(), if at == slow { ticks } else { 300 })
+    )
+  }
+
+  lines = player.screen().replace("▶", ">").lines()
+  heading = lines.find_where(line => line.contains("Best")) else panic("there's no heading")
+  par_end = lines[heading].cut_text("Par").0.size + "Par".size
+  best_end = lines[heading].cut_text("Best").0.size + "Best".size
+  for at in 1..courses.size {
+    row = lines[heading + 1 + at].pad_end(80)
+    expect row.first_bytes(par_end).ends_with(" {courses[at].par}")
+    expect row.first_bytes(best_end + 1).ends_with(" {if at == slow { ticks } else { 300 }} ")
+  }
+}
+
 test "the loops that the hints describe find all three skills" {
   var player = Player.on_course(0)
   for keys in ["dwaassddwa", each("ddwwaass", "ssaawwdd"), each("aawwddssssddwwaa", "awdssdwa")] {
