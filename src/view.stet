@@ -64,7 +64,7 @@ fn menu(edit game: App) {
   ui.label(" RACING THROUGH HONEY", on_panel(palette.player, bold: true))
   ui.label(" Nothing coasts here, and a stroke that retraces itself gets you nowhere.")
   ui.row(height: :fill, () => {
-    ui.column(width: :fixed(28), padding: (1, 1), () => course_list(game))
+    ui.column(width: :fit, padding: (1, 1), () => course_list(game))
     ui.canvas((edit frame) => pool.draw(edit frame, Race.new(game.course()), [], none))
   })
 
@@ -78,13 +78,21 @@ fn menu(edit game: App) {
 }
 
 fn course_list(game: App) {
-  ui.label("{"Par".pad_start(20)}{"Best".pad_start(6)}", on_panel(palette.muted))
+  bests = courses.map(entry => {
+    if game.bests.on(entry.title) is some(run) { "{run.ticks()}" } else { "" }
+  })
+
+  // A race has no time limit, so the column grows to keep a space before the longest best.
+  var best_width = 6
+  for best in bests { best_width = max(best_width, best.size + 1) }
+
+  ui.label("{"Par".pad_start(20)}{"Best".pad_start(best_width)}", on_panel(palette.muted))
   for at, entry in courses {
     par = if entry.is_practice() { "" } else { "{entry.par}" }
-    best = if game.bests.on(entry.title) is some(run) { "{run.ticks()}" } else { "" }
+    best = bests[at].pad_start(best_width)
     is_selected = at == game.selected
     ui.label(
-      "{if is_selected { "▶" } else { " " }} {entry.title.pad_end(13)}{par.pad_start(5)}{best.pad_start(6)}",
+      "{if is_selected { "▶" } else { " " }} {entry.title.pad_end(13)}{par.pad_start(5)}{best}",
       on_panel(if is_selected { palette.player } else { palette.text }, bold: is_selected),
     )
   }
