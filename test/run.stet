@@ -50,6 +50,12 @@ fn play(steps: [(Str, Str)]) {
   if not exec.wait_for_end(child) is :exited(0) { panic("it didn't end cleanly") }
 }
 
+// Makes this saved run Sidestep's best, with a rest after its first move.
+fn save_with_rest(saved: Str, ticks: Size) {
+  (first_move, some(others)) = saved.cut(',') else panic("the run has several moves")
+  io.save(sidestep_file, "{first_move},{`"rest",`.repeat(ticks)}{others}")
+}
+
 fn main() {
   // A race is finished, and its ghost is there when the game is started again.
   play([("sss\r{sidestep_keys}", "New best!")])
@@ -60,13 +66,24 @@ fn main() {
   play([("\r{longest}k1k2k3k4k5k6", "6 Other"), ("rssaawwddddwwaassk1", "1 Turn L")])
   play([("", "1 Turn L  2 Other"), ("s\r2", "gets nowhere"), ("rdwaassddwk1r1", "1 Crawl")])
 
-  // The saved run with a million ticks of rest in it, which is eleven hours, still loads.
+  // The menu has room for a best of eight digits.
   saved = io.read_text(sidestep_file)
-  (first_move, some(others)) = saved.cut(',') else panic("the run has several moves")
-  io.save(sidestep_file, "{first_move},{`"rest",`.repeat(1_000_000)}{others}")
+  save_with_rest(saved, 10_000_000)
+  play([("", "Sidestep       380 10000120")])
+
+  // The saved run with a million ticks of rest in it, which is eleven hours, still loads.
+  save_with_rest(saved, 1_000_000)
   play([("sss\r", "Best 1000"), ("da", "gets nowhere")])
 
-  // Against that ghost, g goes back to a gate while swimming, and again after a new best.
+  // With Caps Lock on, Alt and a letter only pauses a race, and it takes two Escs to leave.
+  play([
+    ("SSS\r{sidestep_keys.upper_ascii()}", "Gates 1/3"),
+    ("\x1bD", "Press p to carry on"),
+    ("\x1b", "Esc again leaves"),
+    ("\x1b", "RACING THROUGH HONEY"),
+  ])
+
+  // Against the long ghost, g goes back to a gate while swimming, and again after a new best.
   play([
     ("sss\r{sidestep_keys}", "Gates 2/3"),
     ("g", "Back at gate"),
