@@ -1,7 +1,11 @@
 # Notes
 
 ## Open questions
-None.
+1. Should Practice tick off a number's lap as one loop? It ticks off skills as if I'd typed the notches,
+   as the ticket for kept loops asked, so a lap that's entered where it crosses itself counts lobe by
+   lobe. Keep `adsdwawas` on 1, and press `r` and `1`: the line reads "0.21 ahead" and the key is a
+   Crawl, but neither lobe is, so nothing is ticked off. For now, rule 17 is taken to be about each
+   loop as it would be typed.
 
 ## Rules that must always hold
 1. In still honey, I stop the instant my hinges stop.
