@@ -1,9 +1,11 @@
-import ./notation { first_crawl, notches_of, raced, route_keys }
+import ./notation {
+  first_crawl, first_crawl_keys, notches_of, place_in_menu, race_courses, raced, route_keys,
+}
 
 fn App.current(self) -> read Attempt { @attempt else panic("the player is in the menu") }
 
-fn App.start_on(edit self, place: Size, keys: Str) {
-  @selected = place
+fn App.start_on(edit self, course: Course, keys: Str) {
+  @selected = place_in_menu(course)
   @start()
   edit current = @attempt else panic("it has just started")
   for notch in notches_of(keys) { current.stroke.plan(notch) }
@@ -23,15 +25,15 @@ fn App.swim_to_finish(edit self) -> List<Race> {
 
 test "in a race on any course, the ghost is where that course's best run was at the same tick" {
   var game = App.new(), histories = List<List<Race>>()
-  for place in 1..courses.size {
-    game.start_on(place, route_keys(courses[place]))
+  for course in race_courses {
+    game.start_on(course, route_keys(course))
     expect game.current().ghost is none
     histories.push(game.swim_to_finish())
   }
 
   for at, history in histories {
     // The player only flaps, and goes on after the ghost has finished.
-    game.start_on(at + 1, "sw".repeat(20))
+    game.start_on(race_courses[at], "sw".repeat(20))
     for tick in 0..history.size + 10 {
       expect game.current().race.ticks() == tick
       expect game.current().ghost?.race == history[min(tick, history.size - 1)]
@@ -42,10 +44,10 @@ test "in a race on any course, the ghost is where that course's best run was at 
 
 test "a faster run is the next ghost and has to be saved, and a level or slower one isn't" {
   (flaps, is_faster) = each((0, true), (1, false), (2, false))
-  earlier = raced(courses[1], first_crawl(pauses: 2))
+  earlier = raced(first_crawl, first_crawl_keys(pauses: 2))
   var game = App.new()
   game.restore_best(earlier)
-  game.start_on(1, "ad".repeat(flaps) + first_crawl())
+  game.start_on(first_crawl, "ad".repeat(flaps) + first_crawl_keys())
   _ = game.swim_to_finish()
   game.tick()
   later = game.current().race

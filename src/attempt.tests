@@ -1,7 +1,6 @@
 import ./course { courses }
-import ./notation { notches_of, raced, route_keys, ways_to_bend }
+import ./notation { notches_of, practice_pool, raced, route_keys, stirred_jar, ways_to_bend }
 
-const stirred_jar = 6
 const quarter_hour = 15 * 60 * 25
 
 fn Attempt.press(edit self, keys: Str) {
@@ -13,7 +12,7 @@ fn Attempt.wait(edit self, ticks: Int) {
 }
 
 test "no course is finished by taking any shape and drifting for a quarter of an hour" {
-  course = courses[each(0..courses.size)]
+  course = each(courses)
   for keys in ways_to_bend() + ["da", "ad", "ws", "sw"] {
     var attempt = Attempt.new(course, none)
     attempt.press(keys)
@@ -26,14 +25,14 @@ test "no course is finished by taking any shape and drifting for a quarter of an
 }
 
 test "one key and a quarter of an hour doesn't finish Stirred Jar" {
-  var attempt = Attempt.new(courses[stirred_jar], none)
+  var attempt = Attempt.new(stirred_jar, none)
   attempt.press("w")
   attempt.wait(25_000)
   expect attempt.race.gates_passed == 3 and attempt.is_live() and attempt.race.ticks() == 25_000
 }
 
 test "the swirl doesn't carry home a swimmer that's only steered" {
-  var steered = Attempt.new(courses[stirred_jar], none)
+  var steered = Attempt.new(stirred_jar, none)
   for (key, seconds) in [("a", 25), ("a", 90), ("d", 15 * 60)] {
     steered.press(key)
     steered.wait(25 * seconds)
@@ -43,7 +42,7 @@ test "the swirl doesn't carry home a swimmer that's only steered" {
 }
 
 test "the swirl doesn't carry home a swimmer that only flaps" {
-  var flapping = Attempt.new(courses[stirred_jar], none)
+  var flapping = Attempt.new(stirred_jar, none)
   flapping.press("w" + "aadd".repeat(940))
   flapping.wait(15_044)
   expect flapping.race.gates_passed == 3 and not flapping.race.is_finished()
@@ -76,16 +75,16 @@ test "no course is finished by steering a drift with one hinge" (
 }
 
 test "a run with a quarter of an hour's rest in it still loads" {
-  keys = route_keys(courses[stirred_jar])
+  keys = route_keys(stirred_jar)
   away = keys.size - 20
-  run = raced(courses[stirred_jar], keys[..away] + ".".repeat(6000) + keys[away..])
+  run = raced(stirred_jar, keys[..away] + ".".repeat(6000) + keys[away..])
   expect run.ticks() == 24_897 and Race.replayed(run.course, run.moves) == run
 }
 
 test "there's no limit on a rest, on any course, before or after the first stroke or in a pause" {
-  place = each(0..courses.size)
+  course = each(courses)
   (keys, is_paused) = each(("", false), ("w", true), ("w", false))
-  var attempt = Attempt.new(courses[place], none)
+  var attempt = Attempt.new(course, none)
   attempt.press(keys)
   attempt.wait(10)
   attempt.is_paused = is_paused
@@ -95,7 +94,7 @@ test "there's no limit on a rest, on any course, before or after the first strok
 }
 
 test "a loop that's typed ahead and then dropped isn't ticked off" {
-  var attempt = Attempt.new(courses[0], none)
+  var attempt = Attempt.new(practice_pool, none)
   attempt.press("dwaassddw")
   attempt.wait(8)
   attempt.stroke.stop()
@@ -104,7 +103,7 @@ test "a loop that's typed ahead and then dropped isn't ticked off" {
 }
 
 test "a loop that's been swum is ticked off, though the next key was already typed" {
-  var attempt = Attempt.new(courses[0], none)
+  var attempt = Attempt.new(practice_pool, none)
   attempt.press("ddwwaass" + "a")
   attempt.wait(32)
   expect attempt.skills_found.keys() == [:turn]
@@ -123,7 +122,7 @@ type Action = phrase(Phrase) | key(Move) | repeat | undo | stop | wait(u8)
 test "the skills that are found depend on what's been swum, and not on what's been typed" (
   actions: List<Action>,
 ) {
-  var hasty = Attempt.new(courses[0], none), patient = Attempt.new(courses[0], none)
+  var hasty = Attempt.new(practice_pool, none), patient = Attempt.new(practice_pool, none)
   for action in actions.first_items(20) {
     match action {
       :phrase(phrase) => hasty.press(phrase.keys)

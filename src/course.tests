@@ -1,28 +1,31 @@
 import ./current { flow_at }
 import ./hinges { Move, opposite }
-import ./notation { loop_keys, moves_of, old_way_round, raced, route_keys, ways_to_bend }
+import ./notation {
+  crosscurrents, first_crawl, hairpin, loop_keys, moves_of, old_way_round, practice_pool,
+  race_courses, raced, route_keys, sidestep, slalom, stirred_jar, ways_to_bend,
+}
 import ./swimmer { Swimmer }
 
 test "every course can be finished within its par" {
-  course = courses[each(1..courses.size)]
+  course = each(race_courses)
   run = raced(course, route_keys(course))
   expect run.is_finished() and run.ticks() <= course.par
 }
 
 test "Stirred Jar ends at First Crawl's last gate, and not in the swirl's eye" {
-  expect courses[6].gates.last() == courses[1].gates.last()
-  run = raced(courses[6], loop_keys(old_way_round) + ".".repeat(10))
+  expect stirred_jar.gates.last() == first_crawl.gates.last()
+  run = raced(stirred_jar, loop_keys(old_way_round) + ".".repeat(10))
   expect run.gates_passed == 3 and not run.is_finished() and run.ticks() == 592
 }
 
 test "no course is finished by ten minutes of drifting straight, or of two simple flaps" {
-  course = courses[each(0..courses.size)]
+  course = each(courses)
   keys = each("da" + ".".repeat(3750), "ddaa".repeat(940), "dwsa".repeat(940))
   expect not raced(course, keys).is_finished()
 }
 
 test "no course is finished by ten minutes of flapping either hinge" {
-  course = courses[each(1..courses.size)]
+  course = each(race_courses)
   flap = each("aadd", "ddaa", "ssww", "wwss")
   other_hinge = if flap.contains("a") {
     ["", "s", "ss", "w", "ww"]
@@ -85,7 +88,7 @@ fn is_out_of_reach(gate: Gate, currents: [Current]) -> Bool {
 // Only a current can take such a swimmer beyond its swing. So this covers any steering, for any
 // length of time.
 test "one hinge can't reach a course's last gate, either from the start or from a current" {
-  course = courses[each(1..courses.size)]
+  course = each(race_courses)
   last_gate = course.gates[course.gates.size - 1]
   swings = one_hinge_swings()
   for swing in swings {
@@ -96,6 +99,11 @@ test "one hinge can't reach a course's last gate, either from the start or from 
 
   can_drift = swings.any(swing => swing.any(swimmer => swimmer.drifted(course.currents) != swimmer))
   expect not can_drift or is_out_of_reach(last_gate, course.currents)
+}
+
+test "the courses are in the order that the menu shows" {
+  expect courses
+    == [practice_pool, first_crawl, hairpin, sidestep, slalom, crosscurrents, stirred_jar]
 }
 
 test "only the first course is for practice, and no two have the same title" {

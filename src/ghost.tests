@@ -2,7 +2,7 @@ import ./course { courses }
 import ./hinges { Move }
 
 test "at every tick, the ghost is where the run was" (tries: List<(Move, u8)>) {
-  var run = Race.new(courses[each(0..courses.size)]), history = List<Race>()
+  var run = Race.new(each(courses)), history = List<Race>()
   for (move, count) in tries.first_items(20) {
     for _ in 0..count % 9 {
       run.tick(if run.swimmer.shape.allows(move) { move } else { :rest })

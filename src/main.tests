@@ -4,7 +4,10 @@ import system { FakeDisk, FakeEnv, FakeLog, FakeStdin, FakeStdout }
 import tasks
 import unix { FakeTerminal }
 import ./course { Course }
-import ./notation { first_crawl, loop_at, loop_keys, moves_of, old_way_round, raced, route_keys }
+import ./notation {
+  first_crawl, first_crawl_keys, hairpin, loop_at, loop_keys, moves_of, old_way_round,
+  place_in_menu, race_courses, raced, route_keys, sidestep, slalom, stirred_jar,
+}
 
 with Env = FakeEnv { vars: Map.of_pairs([("HOME", "/home/bee")]), arguments: [] },
   Fs, Disk, FileInfo, FileControl = FakeDisk.new(),
@@ -16,7 +19,7 @@ with Env = FakeEnv { vars: Map.of_pairs([("HOME", "/home/bee")]), arguments: [] 
 
 const saves_folder: Path = "/home/bee/.local/share/racing-through-honey"
 
-fn saved_ticks() -> Size? { saves.load(saves_folder, courses[1])?.ticks() }
+fn saved_ticks() -> Size? { saves.load(saves_folder, first_crawl)?.ticks() }
 
 fn damage(course: Course) {
   io.make_folders(saves_folder)
@@ -61,7 +64,7 @@ test "it says so if there's no terminal" {
 
 test "a best run is saved, and is the ghost the next time" {
   run_as_written()
-  Stdin.after(1s, "s\r" + first_crawl())
+  Stdin.after(1s, "s\r" + first_crawl_keys())
   Stdin.after(15s, "q")
   expect main() == 0 and saved_ticks() == 300 and not Stdout.out.contains("Ghost")
   Stdin.after(1s, "s\r")
@@ -71,7 +74,7 @@ test "a best run is saved, and is the ghost the next time" {
 
 test "every course's best is saved and loaded again" {
   var played = App.new(), restarted = App.new()
-  for course in courses[1..] {
+  for course in race_courses {
     played.restore_best(raced(course, route_keys(course)))
     played.unsaved.add(course.title)
   }
@@ -86,7 +89,7 @@ test "an old Stirred Pot file is left alone, and has no bearing on Stirred Jar" 
   run_as_written()
   old_moves = moves_of(loop_keys(old_way_round))[..532].map(move => "\"{move.name}\"")
   old_contents = each(`{"moves":[` + old_moves.join(",") + "]}", "shopping list")
-  saves.save(saves_folder, raced(courses[2], route_keys(courses[2])))
+  saves.save(saves_folder, raced(hairpin, route_keys(hairpin)))
   io.save("{saves_folder}/stirred-pot.json", old_contents)
 
   var started = App.new()
@@ -94,12 +97,12 @@ test "an old Stirred Pot file is left alone, and has no bearing on Stirred Jar" 
   expect started.bests.by_title.keys() == ["Hairpin"] and started.warnings.is_empty()
   expect words_on_screen(edit started).contains("Hairpin 650 507")
 
-  Stdin.after(1s, "w\r" + route_keys(courses[6]))
+  Stdin.after(1s, "w\r" + route_keys(stirred_jar))
   Stdin.after(40s, "q")
   expect main() == 0 and Log.lines.is_empty()
   expect not ["Ghost", "Can't", "Pot"].any(word => Stdout.out.contains(word))
   expect io.list_names(saves_folder) == ["hairpin.json", "stirred-jar.json", "stirred-pot.json"]
-  expect saves.load(saves_folder, courses[6]) == raced(courses[6], route_keys(courses[6]))
+  expect saves.load(saves_folder, stirred_jar) == raced(stirred_jar, route_keys(stirred_jar))
   expect io.read_text("{saves_folder}/stirred-pot.json") == old_contents
 
   var restarted = App.new()
@@ -110,7 +113,7 @@ test "an old Stirred Pot file is left alone, and has no bearing on Stirred Jar" 
 
 test "a save that fails is tried again, and doesn't hold up another course's" {
   var game = App.new()
-  for course in courses[1..=2] {
+  for course in [first_crawl, hairpin] {
     game.restore_best(raced(course, route_keys(course)))
     game.unsaved.add(course.title)
   }
@@ -120,7 +123,7 @@ test "a save that fails is tried again, and doesn't hold up another course's" {
   save_bests(saves_folder, edit game)
   expect game.unsaved.keys() == ["First Crawl"] and game.warnings.keys() == ["First Crawl"]
   expect game.warnings["First Crawl"].contains("Can't save")
-  expect saves.load(saves_folder, courses[2]) is not none
+  expect saves.load(saves_folder, hairpin) is not none
   io.remove("{saves_folder}/first-crawl.json")
   save_bests(saves_folder, edit game)
   expect game.unsaved.is_empty() and game.warnings.is_empty() and saved_ticks() == 300
@@ -128,7 +131,7 @@ test "a save that fails is tried again, and doesn't hold up another course's" {
 
 test "a run that ends just before a quit or a signal is saved" {
   run_as_written()
-  Stdin.after(1s, "s\r" + first_crawl())
+  Stdin.after(1s, "s\r" + first_crawl_keys())
   if each(true, false) { Stdin.after(13100ms, "q") } else { Signals.after(13100ms, :term) }
   _ = main()
   expect saved_ticks() == 300
@@ -137,7 +140,7 @@ test "a run that ends just before a quit or a signal is saved" {
 test "it says so if a run can't be saved" {
   run_as_written()
   Fs.free_bytes = 0
-  Stdin.after(1s, "s\r" + first_crawl())
+  Stdin.after(1s, "s\r" + first_crawl_keys())
   Stdin.after(15s, "q")
   expect main() == 1 and Stdout.out.contains("Can't save your best run")
   expect Log.lines.any(line => line.contains("Can't save your best run"))
@@ -147,7 +150,7 @@ test "a damaged file is reported, and the other courses still work" {
   run_as_written()
   io.make_folders(saves_folder)
   io.save("{saves_folder}/hairpin.json", "shopping list")
-  Stdin.after(1s, "s\r" + first_crawl())
+  Stdin.after(1s, "s\r" + first_crawl_keys())
   Stdin.after(15s, "q")
   expect main() == 0 and Stdout.out.contains(`"hairpin.json" is damaged`)
   expect saved_ticks() == 300
@@ -155,12 +158,12 @@ test "a damaged file is reported, and the other courses still work" {
 
 test "a damaged file is still reported beside a second one, or after another course is saved" {
   var game = App.new()
-  damage(courses[2])
+  damage(hairpin)
   has_second = each(true, false)
-  if has_second { damage(courses[4]) }
+  if has_second { damage(slalom) }
   load_bests(saves_folder, edit game)
   if not has_second {
-    game.restore_best(raced(courses[1], first_crawl()))
+    game.restore_best(raced(first_crawl, first_crawl_keys()))
     game.unsaved.add("First Crawl")
     save_bests(saves_folder, edit game)
   }
@@ -175,7 +178,7 @@ test "the menu reports just the courses whose files are in trouble, whatever hap
 ) {
   var game = App.new()
   for at, (state, _) in cases {
-    course = courses[at + 1]
+    course = race_courses[at]
     match state {
       :missing => {}
       :good => saves.save(saves_folder, raced(course, route_keys(course)))
@@ -187,34 +190,35 @@ test "the menu reports just the courses whose files are in trouble, whatever hap
   load_bests(saves_folder, edit game)
   for at, (_, is_raced) in cases {
     if not is_raced { continue }
-    course = courses[at + 1]
+    course = race_courses[at]
     game.restore_best(raced(course, route_keys(course)))
     game.unsaved.add(course.title)
     save_bests(saves_folder, edit game)
   }
 
   for at, (state, _) in cases {
-    game.selected = at + 1
+    game.selected = place_in_menu(race_courses[at])
     words = words_on_screen(edit game)
     expect words.contains(file_of(game.course())) == (state is :damaged | :unreadable)
 
     // The others are named too, so every such title is on the screen twice.
     for other, (other_state, _) in cases {
-      expect (words.count(courses[other + 1].title) == 2) == (other_state is :damaged | :unreadable)
+      expect (words.count(race_courses[other].title) == 2)
+        == (other_state is :damaged | :unreadable)
     }
 
     // The reports leave room for the list of courses.
-    expect courses[1..].all(course => words.contains("{course.title} {course.par}"))
+    expect race_courses.all(course => words.contains("{course.title} {course.par}"))
   }
 }
 
 test "at the end, it names every best run that's being lost" {
   run_as_written()
-  damage(courses[1])
-  damage(courses[3])
-  Stdin.after(1s, "s\r" + first_crawl())
-  Stdin.after(15s, "n" + route_keys(courses[2]))
-  Stdin.after(40s, "n" + route_keys(courses[3]))
+  damage(first_crawl)
+  damage(sidestep)
+  Stdin.after(1s, "s\r" + first_crawl_keys())
+  Stdin.after(15s, "n" + route_keys(hairpin))
+  Stdin.after(40s, "n" + route_keys(sidestep))
   Stdin.after(60s, "q")
   expect main() == 1
   for course in courses {
@@ -272,21 +276,21 @@ test "the loops are there after a restart, and a race on them is saved as if it 
   expect main() == 0
   typed = "dwaassddwwaassddwdwwaassdwaassddwwaassddwdwwaassddwwaassddwwaassddwwaassd"
     + "waassddwwaassddwaaassddwwddwwaassdwaassddwwaassddw"
-  expect saves.load(saves_folder, courses[2]) == raced(courses[2], typed)
+  expect saves.load(saves_folder, hairpin) == raced(hairpin, typed)
 }
 
 test "a race that's finished after g is saved as if swum straight, and is the ghost after a restart" {
   run_as_written()
   keep_five_loops()
-  Stdin.after(1s, "s\r" + first_crawl())
+  Stdin.after(1s, "s\r" + first_crawl_keys())
   Stdin.after(1s + attempt.tick_length * 210, " 22")
   Stdin.after(13s, "g")
   Stdin.after(18s, "1\r")
   Stdin.after(20s, "11")
   Stdin.after(25s, "q")
   expect main() == 0
-  straight = raced(courses[1], first_crawl())
-  expect saves.load(saves_folder, courses[1]) == straight
+  straight = raced(first_crawl, first_crawl_keys())
+  expect saves.load(saves_folder, first_crawl) == straight
   var restarted = opened_game()
   expect words_after(edit restarted, "s\r").contains("Best 300")
   expect restarted.attempt?.ghost?.run == straight
@@ -294,13 +298,13 @@ test "a race that's finished after g is saved as if swum straight, and is the gh
 
 test "a race outlasts Alt and a letter, and arrow keys whose bytes come 0.1 s apart" {
   run_as_written()
-  Stdin.after(1s, "s\r" + first_crawl())
+  Stdin.after(1s, "s\r" + first_crawl_keys())
   Stdin.after(7s, "\x1bd")
   for at, bytes in ["\x1b", "[D", "\x1b", "[D"] { Stdin.after(8s + 100ms * at, bytes) }
   Stdin.after(10s, "p")
   Stdin.after(20s, "q")
   expect main() == 0
-  expect saves.load(saves_folder, courses[1]) == raced(courses[1], first_crawl())
+  expect saves.load(saves_folder, first_crawl) == raced(first_crawl, first_crawl_keys())
 }
 
 test "a loop is saved as soon as it's kept" {
@@ -340,7 +344,7 @@ test "two open games save only the keys that were kept in them" {
 test "damaged loops are reported and left alone, and everything else still works" {
   run_as_written()
   keep_five_loops()
-  saves.save(saves_folder, raced(courses[2], route_keys(courses[2])))
+  saves.save(saves_folder, raced(hairpin, route_keys(hairpin)))
   damaged = io.read_text(loops_path).replace(`"up","up"`, `"up"`)
   io.save(loops_path, damaged)
   var game = opened_game()
@@ -354,7 +358,7 @@ test "damaged loops are reported and left alone, and everything else still works
   Stdin.after(1s, "q")
   expect main() == 0 and Log.lines.is_empty()
 
-  Stdin.after(1s, "s\rddwwaassk22r" + first_crawl())
+  Stdin.after(1s, "s\rddwwaassk22r" + first_crawl_keys())
   Stdin.after(15s, "q")
   expect main() == 1 and saved_ticks() == 300 and io.read_text(loops_path) == damaged
   expect Log.lines.size == 1 and Log.lines[0].contains("Can't save your loops")
@@ -383,7 +387,7 @@ test "a loop that can't be saved is reported in Practice, and is tried again unt
 test "with a full disk, it names both the loops and the best run that are being lost" {
   run_as_written()
   Fs.free_bytes = 0
-  Stdin.after(1s, "s\r" + first_crawl() + "k1")
+  Stdin.after(1s, "s\r" + first_crawl_keys() + "k1")
   Stdin.after(15s, "q")
   expect main() == 1
   for lost in ["Can't save your loops", "Can't save your best run"] {

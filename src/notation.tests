@@ -1,8 +1,27 @@
-// Lets tests write a stroke as the keys that make it. A dot is a pause as long as a notch.
+// Lets tests name a course, and write a stroke as the keys that make it. A dot is a pause as long
+// as a notch.
 import ./course { Course, courses }
 import ./hinges { Move, Shape, steps_per_notch }
 import ./loops { Loop }
 import ./race { Race }
+
+pub const practice_pool = titled("Practice Pool")
+pub const first_crawl = titled("First Crawl")
+pub const hairpin = titled("Hairpin")
+pub const sidestep = titled("Sidestep")
+pub const slalom = titled("Slalom")
+pub const crosscurrents = titled("Crosscurrents")
+pub const stirred_jar = titled("Stirred Jar")
+
+pub const race_courses = courses.filter(course => not course.is_practice())
+
+fn titled(title: Str) -> Course {
+  courses.first_where(course => course.title == title) else panic("no course has that title")
+}
+
+pub fn place_in_menu(course: Course) -> Size {
+  courses.find(course) else panic("that course isn't in the menu")
+}
 
 pub fn notches_of(keys: Str) -> List<Move> {
   keys.char_list().map(key => match key {
@@ -25,7 +44,7 @@ pub fn raced(course: Course, keys: Str) -> Race {
   run
 }
 
-pub fn shape_after(keys: Str) -> Shape { raced(courses[0], keys).swimmer.shape }
+pub fn shape_after(keys: Str) -> Shape { raced(practice_pool, keys).swimmer.shape }
 
 // The loop that `lap` draws, once `way_in` has been typed from straight.
 pub fn loop_at(way_in: Str, lap: Str) -> Loop {
@@ -45,10 +64,12 @@ pub fn ways_to_bend(keys: Str = "") -> List<Text> {
   ways
 }
 
-expect Set.of(ways_to_bend().map(keys => raced(courses[0], keys).swimmer.shape)).size == 24
+expect Set.of(ways_to_bend().map(keys => raced(practice_pool, keys).swimmer.shape)).size == 24
 
 // Finishes First Crawl in 300 ticks, and 4 more for each pause.
-pub fn first_crawl(pauses: Size = 0) -> Text { "dw" + ".".repeat(pauses) + "aassddww".repeat(10) }
+pub fn first_crawl_keys(pauses: Size = 0) -> Text {
+  "dw" + ".".repeat(pauses) + "aassddww".repeat(10)
+}
 
 pub fn route_keys(course: Course) -> Text { loop_keys(route(course.title)) }
 

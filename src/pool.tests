@@ -1,6 +1,8 @@
 import ./course { courses }
 import ./inks { cells_in }
-import ./notation { moves_of, raced, route_keys }
+import ./notation {
+  crosscurrents, first_crawl, moves_of, practice_pool, race_courses, raced, route_keys, sidestep,
+}
 
 fn drawn(run: Race) -> Text {
   var frame = Frame.new((61, 18))
@@ -9,13 +11,13 @@ fn drawn(run: Race) -> Text {
 }
 
 test "on a standard terminal, both posts of every gate are in view at the start" {
-  course = courses[each(0..courses.size)]
+  course = each(courses)
   screen = drawn(Race.new(course))
   for number in 1..=course.gates.size { expect screen.count("{number}") == 2 }
 }
 
 test "the posts and the ◆ are drawn at the very points that decide whether a gate counts" {
-  run = raced(courses[each(1..courses.size)], "ddww")
+  run = raced(each(race_courses), "ddww")
   var frame = Frame.new((120, 40))
   draw(edit frame, run, [], none)
   (center, extent) = area_of(run.course)
@@ -33,16 +35,16 @@ test "the posts and the ◆ are drawn at the very points that decide whether a g
 }
 
 test "a gate that's been passed is ticked off" {
-  var run = Race.new(courses[1])
+  var run = Race.new(first_crawl)
   for move in moves_of("dw" + "aassddww".repeat(7)) { run.tick(move) }
   expect drawn(run).count("✓") >= 2 and not drawn(run).contains("1") and drawn(run).contains("3")
 }
 
 test "a ghost is drawn in its own colors, just where the player would be" {
-  run = raced(courses[0], "dw" + "aassddww".repeat(5))
+  run = raced(practice_pool, "dw" + "aassddww".repeat(5))
   var as_player = Frame.new((90, 20)), as_ghost = Frame.new((90, 20))
   draw(edit as_player, run, [], none)
-  draw(edit as_ghost, Race.new(courses[0]), [], run.swimmer)
+  draw(edit as_ghost, Race.new(practice_pool), [], run.swimmer)
   for (player_ink, ghost_ink) in [
     (palette.player, palette.ghost),
     (palette.player_head, palette.ghost_head),
@@ -53,8 +55,9 @@ test "a ghost is drawn in its own colors, just where the player would be" {
 }
 
 test "arrows show which way the currents go" {
-  expect drawn(Race.new(courses[5])).contains("↑") and drawn(Race.new(courses[5])).contains("↓")
-  expect not drawn(Race.new(courses[1])).contains("→")
+  expect drawn(Race.new(crosscurrents)).contains("↑")
+    and drawn(Race.new(crosscurrents)).contains("↓")
+  expect not drawn(Race.new(first_crawl)).contains("→")
 }
 
 test "a gate that's out of sight is pointed to" {
@@ -78,7 +81,7 @@ fn keys_away(turns: Size) -> Text { "ddwwaass".repeat(turns) + "dw" + "aassddww"
 test "crawling off in any direction, on any course, every tick shows the next gate or its arrow" {
   size = each((61, 18), (101, 34))
   turns = each(0..11)
-  var run = Race.new(courses[each(1..courses.size)])
+  var run = Race.new(each(race_courses))
   for move in moves_of(keys_away(turns)) {
     run.tick(move)
     if run.is_finished() { return }
@@ -100,7 +103,7 @@ test "a pool of any size shows the next gate or its arrow, from anywhere on or o
   columns: u8,
   rows: u8,
 ) {
-  course = courses[1 + course_choice % (courses.size - 1)]
+  course = race_courses[course_choice % race_courses.size]
   keys = route_keys(course).first_bytes(on_route)
   var run = raced(course, keys)
   for move in moves_of(keys_away(turns % 11).first_bytes(away)) {
@@ -119,12 +122,12 @@ test "a pool of any size shows the next gate or its arrow, from anywhere on or o
 
 test "an empty pool can be drawn" {
   var frame = Frame.new(each((0, 0), (0, 18), (61, 0)))
-  draw(edit frame, Race.new(courses[each(0..courses.size)]), [], none)
+  draw(edit frame, Race.new(each(courses)), [], none)
   expect frame.text().is_blank()
 }
 
 test "in a low pool, a later gate's posts don't cover the next one's" {
-  expect signs_of_gate(Race.new(courses[3]), (61, each(4..=18))) == (true, false)
+  expect signs_of_gate(Race.new(sidestep), (61, each(4..=18))) == (true, false)
 }
 
 test "the camera keeps the swimmer in view, wherever it goes" (x: i32, y: i32, wide: u8, tall: u8) {

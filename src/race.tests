@@ -2,7 +2,7 @@ import vectors { vec2 }
 import ./course { courses }
 import ./current { Current }
 import ./hinges { opposite }
-import ./notation { moves_of }
+import ./notation { crosscurrents, moves_of }
 
 const crawl = "aassddww"
 const crawl_back = "ssaawwdd"
@@ -84,7 +84,7 @@ test "a reversed stroke undoes itself, with other pauses on the way back" (
 }
 
 test "away from a course's currents, the swimmer stops with its hinges and can retrace its way" {
-  var race = Race.new(courses[5])
+  var race = Race.new(crosscurrents)
   race.swim("dw" + crawl_back.repeat(3))
   stopped = race.swimmer
   race.swim(".".repeat(100))

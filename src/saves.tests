@@ -1,49 +1,51 @@
 import sim
 import system { FakeDisk }
 import tasks
-import ./course { courses }
-import ./notation { first_crawl, loop_at, moves_of, raced, route_keys }
+import ./notation {
+  crosscurrents, first_crawl, first_crawl_keys, hairpin, loop_at, moves_of, raced, route_keys,
+  sidestep, slalom, stirred_jar,
+}
 import ./swimmer { Place }
 
 with Fs, Disk, FileInfo, FileControl = FakeDisk.new()
 
 const file = "saves/first-crawl.json"
 
-fn run_with(pauses: Size) -> Race { raced(courses[1], first_crawl(pauses)) }
+fn run_with(pauses: Size) -> Race { raced(first_crawl, first_crawl_keys(pauses)) }
 
-fn saved_ticks() -> Size? { load("saves", courses[1])?.ticks() }
+fn saved_ticks() -> Size? { load("saves", first_crawl)?.ticks() }
 
 test "a run comes back exactly as it was saved" {
   expect saved_ticks() is none
   save("saves", run_with(1))
-  expect load("saves", courses[1]) == run_with(1) and Fs.files.has(file)
-  expect load("saves", courses[2]) is none
+  expect load("saves", first_crawl) == run_with(1) and Fs.files.has(file)
+  expect load("saves", hairpin) is none
 }
 
 // These figures were recorded from each course's first version. If one changes, then so has the
 // physics, a course or a file's name, and players' saved runs may no longer load.
 test "a run that an earlier version saved still loads, and ends in the same place" {
-  (place, name, ticks, x, y) = each(
-    (1, "first-crawl.json", 300, 6_011_825, 266_821),
-    (2, "hairpin.json", 507, -508_062, 2_698_972),
-    (3, "sidestep.json", 349, -92_047, 1_003_772),
-    (4, "slalom.json", 588, 8_605_063, -456_049),
-    (5, "crosscurrents.json", 517, 8_214_411, 164_536),
-    (6, "stirred-jar.json", 897, 6_022_398, 253_247),
+  (course, name, ticks, x, y) = each(
+    (first_crawl, "first-crawl.json", 300, 6_011_825, 266_821),
+    (hairpin, "hairpin.json", 507, -508_062, 2_698_972),
+    (sidestep, "sidestep.json", 349, -92_047, 1_003_772),
+    (slalom, "slalom.json", 588, 8_605_063, -456_049),
+    (crosscurrents, "crosscurrents.json", 517, 8_214_411, 164_536),
+    (stirred_jar, "stirred-jar.json", 897, 6_022_398, 253_247),
   )
-  moves = moves_of(route_keys(courses[place]))[..ticks].map(move => "\"{move.name}\"")
+  moves = moves_of(route_keys(course))[..ticks].map(move => "\"{move.name}\"")
   io.make_folders("saves")
   io.save("saves/{name}", `{"moves":[` + moves.join(",") + "]}")
-  expect load("saves", courses[place])?.swimmer.place == Place { x, y }
+  expect load("saves", course)?.swimmer.place == Place { x, y }
 }
 
 test "in a tie, the run that was saved first stays" {
   first = run_with(2)
-  second = raced(courses[1], "ad" + first_crawl())
+  second = raced(first_crawl, "ad" + first_crawl_keys())
   expect second.ticks() == first.ticks()
   save("saves", first)
   save("saves", second)
-  expect load("saves", courses[1]) == first
+  expect load("saves", first_crawl) == first
 }
 
 test "of several games that save at the same time, the fastest stays" {
@@ -77,7 +79,7 @@ test "a file that isn't a finished run is refused, and left alone" {
   )
   io.make_folders("saves")
   io.save(file, contents)
-  expect load("saves", courses[1]) fails Damaged { file: "first-crawl.json" }
+  expect load("saves", first_crawl) fails Damaged { file: "first-crawl.json" }
   expect save("saves", run_with(0)) fails Damaged { .. }
   expect io.read_text(file) == contents
 }

@@ -5,18 +5,23 @@ import ./chart
 import ./course { Course }
 import ./hinges { Move }
 import ./inks { cells_in }
-import ./notation { first_crawl, moves_of, notches_of, raced, route_keys, shape_after }
+import ./notation {
+  crosscurrents, first_crawl, first_crawl_keys, hairpin, moves_of, notches_of, place_in_menu,
+  practice_pool, race_courses, raced, route_keys, shape_after, sidestep, stirred_jar,
+}
 import ./stroke { Stroke }
 import ./swimmer { Swimmer }
 
 type Player { game: App = App.new(), session: ui.Session = ui.Session.new((80, 24)) }
 
-// Picks a course from the menu, by its place in the list.
-fn Player.on_course(place: Size) -> Player {
+fn Player.on_course(course: Course) -> Player {
   var player = Player {}
-  player.press("s".repeat(place) + "\r")
+  player.choose(course)
   player
 }
+
+// Starts a course, from the top of the menu.
+fn Player.choose(edit self, course: Course) { @press("s".repeat(place_in_menu(course)) + "\r") }
 
 fn Player.race(self) -> Race { @game.attempt?.race else panic("the player is in the menu") }
 
@@ -61,7 +66,7 @@ fn Player.pool(edit self) -> List<List<Char>> {
 }
 
 test "the chart draws the stroke as it's made, and marks what's planned" {
-  var player = Player.on_course(0)
+  var player = Player.on_course(practice_pool)
   player.press("ddwwaa")
   player.wait(14)
   expect player.sees(["·   ·   ○   ○   ○", "·   ·   ·   ·   ·", "▲", "·   ·   ────────╯"])
@@ -70,14 +75,14 @@ test "the chart draws the stroke as it's made, and marks what's planned" {
 }
 
 test "the arrows do what the letters do" {
-  var player = Player.on_course(0)
+  var player = Player.on_course(practice_pool)
   player.press("\x1b[C\x1b[A\x1b[D\x1b[B")
   player.wait(16)
   expect player.race().moves.chunks(4).map(notch => notch[0]) == [:right, :up, :left, :down]
 }
 
 test "Space stops the stroke" {
-  var player = Player.on_course(0)
+  var player = Player.on_course(practice_pool)
   player.press("ddww")
   player.wait(1)
   player.press(" ")
@@ -86,7 +91,7 @@ test "Space stops the stroke" {
 }
 
 test "a loop moves the swimmer on the screen, and then it stays put" {
-  var player = Player.on_course(0)
+  var player = Player.on_course(practice_pool)
   start = player.pool()
   player.press("dwaassddwa")
   player.wait(40)
@@ -97,7 +102,7 @@ test "a loop moves the swimmer on the screen, and then it stays put" {
 }
 
 test "flapping is said to get nowhere, and the hint's loop is a crawl" {
-  var player = Player.on_course(0)
+  var player = Player.on_course(practice_pool)
   player.press("ddaa")
   player.wait(16)
   expect player.sees(["This loop: gets nowhere", "· Crawl", "try → ↑ ← ← ↓ ↓ → → ↑"])
@@ -108,7 +113,7 @@ test "flapping is said to get nowhere, and the hint's loop is a crawl" {
 }
 
 test "Enter swims the loop again, and b undoes a lap" {
-  var player = Player.on_course(0)
+  var player = Player.on_course(practice_pool)
   player.press("ddwwaass")
   player.wait(32)
   after_one_lap = player.race().swimmer
@@ -126,11 +131,11 @@ const crawl_lap = "waassddw"
 // The swimmer after the lead-in and some laps of the crawl, which are backward if below zero.
 fn after_laps(laps: Int) -> Swimmer {
   lap = if laps < 0 { "saawwdds" } else { crawl_lap }
-  raced(courses[0], lead_in + lap.repeat(laps.abs())).swimmer
+  raced(practice_pool, lead_in + lap.repeat(laps.abs())).swimmer
 }
 
 test "each b undoes one more lap, with or without a pause between them" {
-  var player = Player.on_course(0)
+  var player = Player.on_course(practice_pool)
   for keys in [lead_in + crawl_lap, "\r", "\r"] {
     player.press(keys)
     _ = player.finish_stroke()
@@ -144,7 +149,7 @@ test "each b undoes one more lap, with or without a pause between them" {
 }
 
 test "holding b plans two laps backward, and no more" {
-  var player = Player.on_course(0)
+  var player = Player.on_course(practice_pool)
   player.press(lead_in + crawl_lap)
   _ = player.finish_stroke()
   player.press("b".repeat(30))
@@ -152,7 +157,7 @@ test "holding b plans two laps backward, and no more" {
 }
 
 test "Enter between two b's makes the second a first one, which turns round again" {
-  var player = Player.on_course(0)
+  var player = Player.on_course(practice_pool)
   for (keys, laps) in [(lead_in + crawl_lap, 1), ("b", 0), ("\r", -1), ("b", 0)] {
     player.press(keys)
     _ = player.finish_stroke()
@@ -161,7 +166,7 @@ test "Enter between two b's makes the second a first one, which turns round agai
 }
 
 test "a first b is planned however much is waiting" {
-  var player = Player.on_course(0)
+  var player = Player.on_course(practice_pool)
   player.press(lead_in + crawl_lap + "b")
   expect player.finish_stroke() == 68 and player.race().swimmer == after_laps(0)
 }
@@ -194,7 +199,7 @@ test "in any mix of keys, a first b reverses the loop, and one that follows it i
   steps: List<(u8, u8)>,
 ) {
   phrases = ["b", "bb", "db", "wb", "\rb", " b", "ppb", "pd\r pb", "pbp", "a", "s", "\r", " ", "p"]
-  var player = Player.on_course(0), typist = Typist {}
+  var player = Player.on_course(practice_pool), typist = Typist {}
   player.press("ddwwaassddww")
   typist.press("ddwwaassddww")
   for (choice, wait) in steps.first_items(8) {
@@ -211,11 +216,11 @@ test "in any mix of keys, a first b reverses the loop, and one that follows it i
 const five_loops = ["dwaassddw", "ddwwaass", "aassddww", "ssaawwdd", "asdwdwasa"]
 
 // Keeps `five_loops` on the keys 1 to 5 in the Practice Pool, and then picks a course.
-fn Player.with_loops(place: Size = 0) -> Player {
-  var player = Player.on_course(0)
+fn Player.with_loops(course: Course = practice_pool) -> Player {
+  var player = Player.on_course(practice_pool)
   for at, keys in five_loops { player.press("{keys}k{at + 1}r") }
   player.press("\x1b")
-  player.press("s".repeat(place) + "\r")
+  player.choose(course)
   player
 }
 
@@ -227,8 +232,8 @@ const five_names = "1 Crawl   2 Turn L  3 Turn R  4 Turn L  5 Crawl"
 const how_to_keep = "k, then 1 to 6, keeps a loop"
 
 test "the keys start empty, and then the menu and every course name those in use" {
-  place = each(0..courses.size)
-  var fresh = Player.on_course(place), player = Player.with_loops(place)
+  course = each(courses)
+  var fresh = Player.on_course(course), player = Player.with_loops(course)
   expect fresh.sees([how_to_keep]) and fresh.game.kept.by_key.is_empty()
   expect player.sees([five_names, how_to_keep]) and not player.sees(["Crawl   6"])
   player.press("\x1b")
@@ -247,7 +252,7 @@ test "k asks which key, and a number replaces what that key had, and says so" {
 }
 
 test "with no loop or an empty key it says so, and k works in a pause" {
-  var player = Player.with_loops(1)
+  var player = Player.with_loops(first_crawl)
   before = copy player.game.kept
   player.press("k1")
   expect player.sees(["There's no loop to keep.", how_to_keep])
@@ -273,8 +278,8 @@ test "any other key cancels the question, even one that has no job" {
 }
 
 test "the question waits while the clock runs, and a loop can be kept after the finish" {
-  var player = Player.on_course(1)
-  player.press(first_crawl() + "k")
+  var player = Player.on_course(first_crawl)
+  player.press(first_crawl_keys() + "k")
   player.wait(300)
   expect player.sees(["Finished", "300 ticks", "which key?"])
   player.press("1k2")
@@ -291,7 +296,7 @@ fn Player.has_two_whole_charts(edit self) -> Bool {
 
 test "at 80 by 24, six of the longest names fit, and both charts are whole" {
   var player = Player {}
-  player.game.restore_best(raced(courses[1], first_crawl()))
+  player.game.restore_best(raced(first_crawl, first_crawl_keys()))
   player.press("s\rwwaassddddssaawwk1k2k3k4k5k6r")
   expect player.sees(["1 Slide R 2 Slide R 3 Slide R 4 Slide R 5 Slide R 6 Slide R", "Esc menu"])
   expect player.has_two_whole_charts()
@@ -299,8 +304,9 @@ test "at 80 by 24, six of the longest names fit, and both charts are whole" {
 
 test "reports leave both charts whole, and wait for a pause unless a kept loop can't be saved" {
   var player = Player {}
-  player.game.restore_best(raced(courses[1], first_crawl()))
-  for title in courses[2..].map(course => course.title) + [loops_title] {
+  player.game.restore_best(raced(first_crawl, first_crawl_keys()))
+  others = race_courses.filter(course => course != first_crawl)
+  for title in others.map(course => course.title) + [loops_title] {
     player.game.warnings[title] = "Trouble with {title}, {"and more ".repeat(12)}to the end"
   }
 
@@ -328,7 +334,7 @@ test "a number plans a lead-in and a lap, from where the plan ends" {
 }
 
 test "holding 1 finishes First Crawl in 300 ticks" {
-  var player = Player.with_loops(1)
+  var player = Player.with_loops(first_crawl)
   for _ in 0..300 {
     player.press("1")
     player.wait(1)
@@ -338,7 +344,7 @@ test "holding 1 finishes First Crawl in 300 ticks" {
 }
 
 test "a race on the number keys has the very run that typing its notches has" {
-  var player = Player.with_loops(2)
+  var player = Player.with_loops(hairpin)
   ticks_left = each(1..4)
   for key in "112112222113211".chars {
     player.press("{key}")
@@ -346,7 +352,7 @@ test "a race on the number keys has the very run that typing its notches has" {
   }
 
   typed = raced(
-    courses[2],
+    hairpin,
     "dwaassddwwaassddwdwwaassdwaassddwwaassddwdwwaassddwwaassddwwaassddwwaassd"
       + "waassddwwaassddwaaassddwwddwwaassdwaassddwwaassddw",
   )
@@ -419,7 +425,7 @@ test "Practice ticks off a number's lap as if it were typed, and Space drops it"
 // A slow model of the keys, which works a plan out afresh by typing all of its notches, and goes
 // back to a gate by swimming the race again.
 type Model {
-  race: Race = Race.new(courses[0]),
+  race: Race = Race.new(practice_pool),
   notches: List<Move> = [],
   steps_done: Int = 0,
   kept: Map<Char, (hinges.Shape, List<Move>)> = Map(),
@@ -539,7 +545,7 @@ test "any mix of keys plans what the model does, and has the same latest loop" (
 ) {
   phrases = ["1", "2", "3", "6", "11", "222", "k1", "k2", "k3", "k", "b", "bb", "\r", " ", "p"]
   strokes = ["d", "ww", "a", "ss", "p1p", "ssaawwdd"]
-  var player = Player.on_course(0), model = Model {}
+  var player = Player.on_course(practice_pool), model = Model {}
   opening = "asdwdwasak1dddwwaassk2"
   player.press(opening)
   for key in opening.chars { model.press(key) }
@@ -562,9 +568,9 @@ test "any mix of keys with g has the model's race and plan, on courses with and 
 ) {
   phrases = ["g", "g", "gg", "kg", "pg", "g ", "g6", "gd ", "g1", "g111", "gb", "g\r", "gk2", "gw"]
   others = ["1", "22", "b", "\r", " ", "p", "d", "ss", "1111", "ssaawwdd"]
-  place = [1, 2, 5, 6][course_choice % 4]
-  var player = Player.on_course(place), model = Model { race: Race.new(courses[place]) }
-  opening = "dwaassddwk1gddwwaassk2g" + route_keys(courses[place])
+  course = [first_crawl, hairpin, crosscurrents, stirred_jar][course_choice % 4]
+  var player = Player.on_course(course), model = Model { race: Race.new(course) }
+  opening = "dwaassddwk1gddwwaassk2g" + route_keys(course)
   player.press(opening)
   for key in opening.chars { model.press(key) }
   for _ in 0..100 + head_start % 500 {
@@ -598,7 +604,7 @@ test "the menu goes round the courses, and Esc comes back to it" {
 }
 
 test "a pause stops the clock and the current, and takes no strokes" {
-  var player = Player.on_course(6)
+  var player = Player.on_course(stirred_jar)
   player.press("dw")
   player.wait(5)
   player.press("p")
@@ -613,8 +619,8 @@ test "a pause stops the clock and the current, and takes no strokes" {
 }
 
 test "after a quarter of an hour's rest in currents, the clock still runs and the keys still work" {
-  (place, gates) = each((5, "Gates 0/3"), (6, "Gates 3/4"))
-  var player = Player.on_course(place)
+  (course, gates) = each((crosscurrents, "Gates 0/3"), (stirred_jar, "Gates 3/4"))
+  var player = Player.on_course(course)
   player.press("w")
   for _ in 0..22_500 { player.game.tick() }
   expect player.sees([gates, "22,500 ticks"])
@@ -625,7 +631,7 @@ test "after a quarter of an hour's rest in currents, the clock still runs and th
 }
 
 test "a race ends with its time, and r or n starts another" {
-  var player = Player.on_course(1)
+  var player = Player.on_course(first_crawl)
   player.wait(20)
   player.press("dw" + "aassddww".repeat(10))
   player.wait(340)
@@ -637,16 +643,16 @@ test "a race ends with its time, and r or n starts another" {
 }
 
 test "Stirred Jar is finished by riding the swirl and then breaking away" {
-  var player = Player.on_course(6)
+  var player = Player.on_course(stirred_jar)
   expect player.sees(["Ride the swirl once round, and then break away into still honey."])
-  player.press(route_keys(courses[6]))
+  player.press(route_keys(stirred_jar))
   for _ in 0..1000 { player.game.tick() }
   expect player.sees(["Gates 4/4", "Par 1100", "897 ticks (35.88 s)", "203 faster than par"])
 }
 
 test "the best run returns as a ghost with its own chart, and waits for the first stroke" {
-  var player = Player.on_course(1)
-  player.press(first_crawl())
+  var player = Player.on_course(first_crawl)
+  player.press(first_crawl_keys())
   player.wait(300)
   expect player.sees(["New best!"]) and not player.sees(["Ghost"])
   player.press("r")
@@ -657,7 +663,7 @@ test "the best run returns as a ghost with its own chart, and waits for the firs
   player.press("a")
   player.wait(8)
   expect player.sees(["●────", "────╯"])
-  player.press("d" + first_crawl())
+  player.press("d" + first_crawl_keys())
   player.wait(400)
   expect player.sees(["12 slower than your ghost"]) and not player.sees(["New best!"])
   player.press("\x1b")
@@ -671,8 +677,8 @@ test "the results give the race's own time, and compare it with the ghost's whol
     (100, "1100 ticks (44.00 s)", "792 slower than your ghost"),
   )
   var player = Player {}
-  player.game.restore_best(raced(courses[1], first_crawl(pauses: 2)))
-  player.press("s\r" + "ad".repeat(flaps) + first_crawl())
+  player.game.restore_best(raced(first_crawl, first_crawl_keys(pauses: 2)))
+  player.press("s\r" + "ad".repeat(flaps) + first_crawl_keys())
   for _ in 0..1200 { player.game.tick() }
   expect player.sees([time, verdict]) and player.sees(["New best!"]) == (flaps == 0)
 }
@@ -693,16 +699,16 @@ fn Player.expect_ghost(edit self, past: Race) {
 }
 
 test "on every course, the pool and the chart show the best run as it was at the clock's tick" {
-  place = each(1..courses.size)
+  course = each(race_courses)
   var player = Player {}
-  for course in courses { player.game.restore_best(raced(course, route_keys(course))) }
-  player.press("s".repeat(place) + "\r")
+  for other in courses { player.game.restore_best(raced(other, route_keys(other))) }
+  player.choose(course)
   player.wait(3)
   player.press("sw")
-  keys = route_keys(courses[place])
+  keys = route_keys(course)
   for notches in [5, 10, 15] {
     player.wait(20)
-    past = raced(courses[place], keys[..notches])
+    past = raced(course, keys[..notches])
     player.expect_ghost(past)
     player.press("p")
     player.wait(3)
@@ -725,7 +731,7 @@ fn Player.crawl_until(edit self, tick: Size) {
 fn Player.picture(edit self) -> List<List<Run>> { copy @frame().runs()[2..20] }
 
 test "g drops what came after the latest gate, and the race counts as if it were swum straight" {
-  var player = Player.with_loops(1), straight = Player.with_loops(1)
+  var player = Player.with_loops(first_crawl), straight = Player.with_loops(first_crawl)
   straight.crawl_until(200)
   straight.press(" ")
   player.crawl_until(210)
@@ -744,7 +750,7 @@ test "g drops what came after the latest gate, and the race counts as if it were
 }
 
 test "after g, the clock waits through keys that plan nothing" {
-  var player = Player.with_loops(1)
+  var player = Player.with_loops(first_crawl)
   player.crawl_until(250)
   before = copy player.game.kept
   player.press("g")
@@ -763,7 +769,7 @@ test "after g, the clock waits through keys that plan nothing" {
 }
 
 test "g ends a pause, and the b after it is a first one" {
-  var player = Player.with_loops(1)
+  var player = Player.with_loops(first_crawl)
   player.crawl_until(210)
   player.press("bpg")
   player.wait(10)
@@ -775,7 +781,7 @@ test "g ends a pause, and the b after it is a first one" {
 }
 
 test "each g goes back another gate, and then to a fresh start" {
-  var player = Player.with_loops(1)
+  var player = Player.with_loops(first_crawl)
   player.crawl_until(250)
   for (gates, ticks) in [(2, 200), (1, 101), (0, 0)] {
     player.press("g")
@@ -783,14 +789,15 @@ test "each g goes back another gate, and then to a fresh start" {
     expect player.sees(["Gates {gates}/3   {ticks} ticks"])
   }
 
-  var fresh = Player.with_loops(1)
+  var fresh = Player.with_loops(first_crawl)
   fresh.wait(10)
   expect player.game == fresh.game
 }
 
 test "with no gate before this tick, g does just what r does" {
-  (place, tick) = each((1, 0), (1, 100), (1, 101), (0, 250))
-  var player = Player.with_loops(place), other = Player.with_loops(place)
+  (course, tick) =
+    each((first_crawl, 0), (first_crawl, 100), (first_crawl, 101), (practice_pool, 250))
+  var player = Player.with_loops(course), other = Player.with_loops(course)
   player.crawl_until(tick)
   other.crawl_until(tick)
   player.press("g")
@@ -799,17 +806,17 @@ test "with no gate before this tick, g does just what r does" {
 }
 
 test "a notch that was under way at the gate waits too, and is finished before the next" {
-  var player = Player.with_loops(1)
+  var player = Player.with_loops(first_crawl)
   player.crawl_until(150)
   player.press("g ")
   player.wait(10)
   expect player.race().ticks() == 101 and player.plan() == moves_of("w")[1..]
   player.crawl_until(300)
-  expect player.game.bests.on("First Crawl") == raced(courses[1], first_crawl())
+  expect player.game.bests.on("First Crawl") == raced(first_crawl, first_crawl_keys())
 }
 
 test "after g, a current waits, and then carries the swimmer as if it had never stopped" {
-  var player = Player.with_loops(5), straight = Player.with_loops(5)
+  var player = Player.with_loops(crosscurrents), straight = Player.with_loops(crosscurrents)
   straight.press("ddwwaassasddwwaassddwwaassddwwaa")
   straight.wait(96)
   player.press("2a11")
@@ -827,10 +834,10 @@ test "after g, a current waits, and then carries the swimmer as if it had never 
 }
 
 test "the ghost goes back with the clock, and g works after a finish that isn't a best" {
-  var player = Player.with_loops(1)
+  var player = Player.with_loops(first_crawl)
   player.crawl_until(300)
   best = player.race()
-  var past = Race.new(courses[1])
+  var past = Race.new(first_crawl)
   for move in best.moves[..225] { past.tick(move) }
   player.press("r1")
   player.wait(36 + 25)
@@ -849,9 +856,9 @@ test "the ghost goes back with the clock, and g works after a finish that isn't 
 
 test "g after a new best keeps it, and races against it" {
   (rest, verdict) = each((0, "Level with your ghost"), (4, "4 slower than your ghost"))
-  var player = Player.with_loops(1)
+  var player = Player.with_loops(first_crawl)
   if each(true, false) {
-    player.game.restore_best(raced(courses[1], first_crawl(pauses: 9)))
+    player.game.restore_best(raced(first_crawl, first_crawl_keys(pauses: 9)))
   }
 
   player.press("r")
@@ -868,7 +875,7 @@ test "g after a new best keeps it, and races against it" {
 const gate_help = "g retry from gate"
 
 test "the screen says what g does once a gate is passed, and so does the Finished box" {
-  var player = Player.with_loops(1)
+  var player = Player.with_loops(first_crawl)
   player.crawl_until(100)
   expect not player.sees([gate_help])
   player.crawl_until(101)
@@ -879,8 +886,7 @@ test "the screen says what g does once a gate is passed, and so does the Finishe
 
 test "at 80 by 24, what's said about g takes nothing else off the screen" {
   (sixth, last_words) = each(("dwaassddwk6", "6 Crawl"), ("", how_to_keep))
-  hairpin = courses[2]
-  var player = Player.with_loops(2)
+  var player = Player.with_loops(hairpin)
   player.game.restore_best(raced(hairpin, route_keys(hairpin)))
   player.press(sixth + "r" + route_keys(hairpin))
   player.wait(150)
@@ -914,10 +920,10 @@ fn Player.expect_chart(edit self, top: Size, run: Race, upcoming: [Move], ink: C
 
 test "there's room for g beside the longest title, an hour's times and a long description" {
   var player = Player {}
-  crosscurrents = courses[5]
   slow = "da" + ".".repeat(25_000) + route_keys(crosscurrents)
   player.game.restore_best(raced(crosscurrents, slow))
-  player.press("sssss\rda")
+  player.choose(crosscurrents)
+  player.press("da")
   for _ in 0..100_008 { player.game.tick() }
   player.press(route_keys(crosscurrents))
   for _ in 0..150 { player.game.tick() }
@@ -934,7 +940,7 @@ const esc_question = "Paused. Esc again leaves, and p carries on."
 fn Player.is_in_menu(edit self) -> Bool { @sees(["RACING THROUGH HONEY"]) }
 
 test "Alt and a letter, or a broken arrow key, only pauses the race" {
-  var player = Player.with_loops(1)
+  var player = Player.with_loops(first_crawl)
   player.crawl_until(150)
   planned = player.plan()
   for keys in ["{esc}d", esc, "[D", esc, "[D"] {
@@ -946,13 +952,13 @@ test "Alt and a letter, or a broken arrow key, only pauses the race" {
 
   player.press("p")
   player.crawl_until(300)
-  expect player.game.bests.on("First Crawl") == raced(courses[1], first_crawl())
+  expect player.game.bests.on("First Crawl") == raced(first_crawl, first_crawl_keys())
   player.press(esc)
   expect player.is_in_menu()
 }
 
 test "it takes two Escs to leave a race, and the first one asks" {
-  var player = Player.with_loops(1)
+  var player = Player.with_loops(first_crawl)
   player.crawl_until(150)
   player.press(each("", "p", "k", "g") + esc)
   ticks = player.race().ticks()
@@ -964,7 +970,7 @@ test "it takes two Escs to leave a race, and the first one asks" {
 }
 
 test "after Esc at a gate, p goes on waiting, g goes back another, and r starts afresh" {
-  var player = Player.with_loops(1)
+  var player = Player.with_loops(first_crawl)
   player.crawl_until(250)
   for (keys, parts) in [
     ("g{esc}p", ["200 ticks", "Back at gate 2"]),
@@ -981,8 +987,9 @@ test "after Esc at a gate, p goes on waiting, g goes back another, and r starts 
 }
 
 test "one Esc leaves the Practice Pool, or a race whose clock hasn't started" {
-  (place, keys) = each((0, "dwaassddw"), (1, ""), (1, "p"), (6, "k"))
-  var player = Player.on_course(place)
+  (course, keys) =
+    each((practice_pool, "dwaassddw"), (first_crawl, ""), (first_crawl, "p"), (stirred_jar, "k"))
+  var player = Player.on_course(course)
   player.press(keys)
   player.wait(40)
   player.press(esc)
@@ -998,9 +1005,9 @@ test "in any mix of keys, Esc is a pause with p, unless it follows an Esc or no 
   others = [
     "p", "p", "g", "r", "k", "1", "6", "b", "d", "\r", " ", "x", "\t", "\x1b[D", "\x1b[1;5C",
   ]
-  place = course_choice % courses.size
-  var player = Player.on_course(place), steady = Player.on_course(place), last_key = ""
-  for opening in ["dwaassddwk1r", route_keys(courses[place])] {
+  course = courses[course_choice % courses.size]
+  var player = Player.on_course(course), steady = Player.on_course(course), last_key = ""
+  for opening in ["dwaassddwk1r", route_keys(course)] {
     player.press(opening)
     steady.press(opening)
   }
@@ -1013,7 +1020,8 @@ test "in any mix of keys, Esc is a pause with p, unless it follows an Esc or no 
   for (choice, wait) in steps {
     key = if choice % 3 == 0 { esc } else { others[choice / 3 % others.size] }
     player.press(key)
-    is_under_way = place > 0 and steady.race().ticks() > 0 and not steady.race().is_finished()
+    is_under_way =
+      course != practice_pool and steady.race().ticks() > 0 and not steady.race().is_finished()
     if key == esc and (last_key == esc or not is_under_way) {
       expect player.is_in_menu()
       return
@@ -1032,7 +1040,7 @@ test "in any mix of keys, Esc is a pause with p, unless it follows an Esc or no 
 
 test "as gate 1 goes out of sight, the arrow to it takes its place" {
   (last_keys, has_arrow) = each(("", false), ("d", true), ("dd", true))
-  var player = Player.on_course(1)
+  var player = Player.on_course(first_crawl)
   player.press("dw" + "ssaawwdd".repeat(7) + "ssaaww" + last_keys)
   _ = player.finish_stroke()
   pool_rows = player.screen().lines()[2..20].join("\n")
@@ -1069,13 +1077,13 @@ test "on every screen, every capital does just what its small letter does" {
     ("", 0, ""),
     ("\rdwaassddw", 10, ""),
     ("s\r", 0, ""),
-    ("s\r{first_crawl()}", 150, ""),
-    ("s\r{first_crawl()}", 150, "p"),
-    ("s\r{first_crawl()}", 150, "k"),
-    ("s\r{first_crawl()}", 150, "g"),
-    ("s\r{first_crawl()}", 150, "b"),
-    ("s\r{first_crawl()}", 150, esc),
-    ("s\r{first_crawl()}", 300, ""),
+    ("s\r{first_crawl_keys()}", 150, ""),
+    ("s\r{first_crawl_keys()}", 150, "p"),
+    ("s\r{first_crawl_keys()}", 150, "k"),
+    ("s\r{first_crawl_keys()}", 150, "g"),
+    ("s\r{first_crawl_keys()}", 150, "b"),
+    ("s\r{first_crawl_keys()}", 150, esc),
+    ("s\r{first_crawl_keys()}", 300, ""),
   )
   var before = Player {}
   before.press(opening)
@@ -1099,7 +1107,7 @@ test "a loop at a threshold is named and ticked off by the figures on the screen
     ("ddwwaass", "turns 34° left", "Turn L", "✓ Turn"),
     ("da", "gets nowhere", "Other", ""),
   )
-  var player = Player.on_course(0)
+  var player = Player.on_course(practice_pool)
   player.press(keys + "k1")
   _ = player.finish_stroke()
   expect player.sees([figures, "1 {name}", ticked])
@@ -1116,8 +1124,8 @@ fn finished_in(course: Course, keys: Str, ticks: Size) -> Race {
 test "the menu shows a very long best whole, and apart from the par" {
   best = each(100_120, 1_000_120)
   var player = Player {}
-  player.game.restore_best(raced(courses[1], first_crawl()))
-  player.game.restore_best(finished_in(courses[3], route_keys(courses[3]), best))
+  player.game.restore_best(raced(first_crawl, first_crawl_keys()))
+  player.game.restore_best(finished_in(sidestep, route_keys(sidestep), best))
   words = player.screen().words().list().join(" ")
   expect words.contains("First Crawl 350 300") and words.contains("Sidestep 380 {best}")
 }
@@ -1125,13 +1133,12 @@ test "the menu shows a very long best whole, and apart from the par" {
 // The menu goes by a run's title, so First Crawl's gates can stand in for any course's.
 test "on any row, a best of up to eight digits is whole, apart, and ends under the end of Best" {
   ticks = each(999, 1000, 99_999, 100_000, 9_999_999, 10_000_000)
-  slow = if ticks < 1_000_000 { each(1..courses.size) } else { 5 }
+  slow = if ticks < 1_000_000 { each(race_courses) } else { crosscurrents }
   var player = Player {}
-  for at, course in courses {
-    if course.is_practice() { continue }
-    stand_in = Course { ..courses[1], title: course.title }
+  for course in race_courses {
+    stand_in = Course { ..first_crawl, title: course.title }
     player.game.restore_best(
-      finished_in(stand_in, first_crawl(), if at == slow { ticks } else { 300 })
+      finished_in(stand_in, first_crawl_keys(), if course == slow { ticks } else { 300 })
     )
   }
 
@@ -1139,15 +1146,15 @@ test "on any row, a best of up to eight digits is whole, apart, and ends under t
   heading = lines.find_where(line => line.contains("Best")) else panic("there's no heading")
   par_end = lines[heading].cut_text("Par").0.size + "Par".size
   best_end = lines[heading].cut_text("Best").0.size + "Best".size
-  for at in 1..courses.size {
-    row = lines[heading + 1 + at].pad_end(80)
-    expect row.first_bytes(par_end).ends_with(" {courses[at].par}")
-    expect row.first_bytes(best_end + 1).ends_with(" {if at == slow { ticks } else { 300 }} ")
+  for course in race_courses {
+    row = lines[heading + 1 + place_in_menu(course)].pad_end(80)
+    expect row.first_bytes(par_end).ends_with(" {course.par}")
+    expect row.first_bytes(best_end + 1).ends_with(" {if course == slow { ticks } else { 300 }} ")
   }
 }
 
 test "the loops that the hints describe find all three skills" {
-  var player = Player.on_course(0)
+  var player = Player.on_course(practice_pool)
   for keys in ["dwaassddwa", each("ddwwaass", "ssaawwdd"), each("aawwddssssddwwaa", "awdssdwa")] {
     player.press(keys)
     player.wait(4 * keys.size)
@@ -1157,8 +1164,8 @@ test "the loops that the hints describe find all three skills" {
 }
 
 test "no keys make the game forget a best that's waiting to be saved" (choices: List<u8>) {
-  var player = Player.on_course(1)
-  player.press(first_crawl())
+  var player = Player.on_course(first_crawl)
+  player.press(first_crawl_keys())
   for _ in 0..300 { player.game.tick() }
   _ = player.screen()
   for choice in choices.first_items(10) {
@@ -1171,9 +1178,9 @@ test "no keys make the game forget a best that's waiting to be saved" (choices: 
 
 type Step = key(u8) | wait(u8) | resize(u8, u8)
 
-test "any keys at any size leave the game running" (place: u8, steps: List<Step>) {
+test "any keys at any size leave the game running" (course_choice: u8, steps: List<Step>) {
   keys = "wasdwasd\r\rb prgn\x1bkk126"
-  var player = Player.on_course(place % courses.size)
+  var player = Player.on_course(courses[course_choice % courses.size])
   for step in steps.first_items(30) {
     match step {
       :key(choice) => player.press("{Char(keys[choice % keys.size])}")
