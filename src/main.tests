@@ -5,9 +5,11 @@ import tasks
 import unix { FakeTerminal }
 import ./course { Course }
 import ./notation {
-  first_crawl, first_crawl_keys, hairpin, loop_at, loop_keys, moves_of, old_way_round,
-  place_in_menu, race_courses, raced, route_keys, sidestep, slalom, stirred_jar,
+  first_crawl, first_crawl_keys, five_loops_kept, hairpin, hairpin_numbers, hairpin_numbers_typed,
+  loop_at, loop_keys, moves_of, old_way_round, place_in_menu, race_courses, raced, route_keys,
+  sidestep, slalom, stirred_jar,
 }
+import ./player { Player }
 
 with Env = FakeEnv { vars: Map.of_pairs([("HOME", "/home/bee")]), arguments: [] },
   Fs, Disk, FileInfo, FileControl = FakeDisk.new(),
@@ -19,20 +21,35 @@ with Env = FakeEnv { vars: Map.of_pairs([("HOME", "/home/bee")]), arguments: [] 
 
 const saves_folder: Path = "/home/bee/.local/share/racing-through-honey"
 
-fn saved_ticks() -> Size? { saves.load(saves_folder, first_crawl)?.ticks() }
+const loops_path: Path = "/home/bee/.local/share/racing-through-honey/loops.json"
 
-fn damage(course: Course) {
-  io.make_folders(saves_folder)
-  io.save("{saves_folder}/{file_of(course)}", "shopping list")
-}
+fn saved_ticks() -> Size? { saves.load(saves_folder, first_crawl)?.ticks() }
 
 fn file_of(course: Course) -> Text { "{course.title.lower_ascii().replace(" ", "-")}.json" }
 
-// The words on the screen, with one space between them, so that it doesn't matter where lines wrap.
-fn words_on_screen(edit game: App) -> Text {
-  var session = ui.Session.new((80, 24))
-  frame = session.render((edit provider) => with ui.View = edit provider { view.show(edit game) })
-  frame.text().words().list().join(" ")
+fn damage(file: Str) {
+  io.make_folders(saves_folder)
+  io.save("{saves_folder}/{file}", "shopping list")
+}
+
+// A player in the menu of a game that has just loaded its files.
+fn opened_game() -> Player {
+  var player = Player {}
+  load_bests(saves_folder, edit player.game)
+  load_loops(saves_folder, edit player.game)
+  player
+}
+
+// Gives the game a new best on this course, which is waiting to be saved.
+fn finish(edit game: App, course: Course) {
+  game.restore_best(raced(course, route_keys(course)))
+  game.unsaved.add(course.title)
+}
+
+fn keep_five_loops() {
+  Stdin.after(1s, "\r" + five_loops_kept)
+  Stdin.after(2s, "q")
+  expect main() == 0
 }
 
 test "q quits, and the terminal is put back" {
@@ -73,14 +90,10 @@ test "a best run is saved, and is the ghost the next time" {
 }
 
 test "every course's best is saved and loaded again" {
-  var played = App.new(), restarted = App.new()
-  for course in race_courses {
-    played.restore_best(raced(course, route_keys(course)))
-    played.unsaved.add(course.title)
-  }
-
+  var played = App.new()
+  for course in race_courses { finish(edit played, course) }
   save_bests(saves_folder, edit played)
-  load_bests(saves_folder, edit restarted)
+  restarted = opened_game().game
   expect played.unsaved.is_empty() and restarted.bests.by_title.size == 6
   expect restarted.bests == played.bests
 }
@@ -92,10 +105,9 @@ test "an old Stirred Pot file is left alone, and has no bearing on Stirred Jar" 
   saves.save(saves_folder, raced(hairpin, route_keys(hairpin)))
   io.save("{saves_folder}/stirred-pot.json", old_contents)
 
-  var started = App.new()
-  load_bests(saves_folder, edit started)
-  expect started.bests.by_title.keys() == ["Hairpin"] and started.warnings.is_empty()
-  expect words_on_screen(edit started).contains("Hairpin 650 507")
+  var started = opened_game()
+  expect started.game.bests.by_title.keys() == ["Hairpin"] and started.game.warnings.is_empty()
+  expect started.words().contains("Hairpin 650 507")
 
   Stdin.after(1s, "w\r" + route_keys(stirred_jar))
   Stdin.after(40s, "q")
@@ -105,21 +117,15 @@ test "an old Stirred Pot file is left alone, and has no bearing on Stirred Jar" 
   expect saves.load(saves_folder, stirred_jar) == raced(stirred_jar, route_keys(stirred_jar))
   expect io.read_text("{saves_folder}/stirred-pot.json") == old_contents
 
-  var restarted = App.new()
-  load_bests(saves_folder, edit restarted)
-  expect words_on_screen(edit restarted).contains("Stirred Jar 1100 897")
-  expect restarted.warnings.is_empty()
+  var restarted = opened_game()
+  expect restarted.words().contains("Stirred Jar 1100 897")
+  expect restarted.game.warnings.is_empty()
 }
 
 test "a save that fails is tried again, and doesn't hold up another course's" {
   var game = App.new()
-  for course in [first_crawl, hairpin] {
-    game.restore_best(raced(course, route_keys(course)))
-    game.unsaved.add(course.title)
-  }
-
-  io.make_folders(saves_folder)
-  io.save("{saves_folder}/first-crawl.json", "shopping list")
+  for course in [first_crawl, hairpin] { finish(edit game, course) }
+  damage("first-crawl.json")
   save_bests(saves_folder, edit game)
   expect game.unsaved.keys() == ["First Crawl"] and game.warnings.keys() == ["First Crawl"]
   expect game.warnings["First Crawl"].contains("Can't save")
@@ -148,8 +154,7 @@ test "it says so if a run can't be saved" {
 
 test "a damaged file is reported, and the other courses still work" {
   run_as_written()
-  io.make_folders(saves_folder)
-  io.save("{saves_folder}/hairpin.json", "shopping list")
+  damage("hairpin.json")
   Stdin.after(1s, "s\r" + first_crawl_keys())
   Stdin.after(15s, "q")
   expect main() == 0 and Stdout.out.contains(`"hairpin.json" is damaged`)
@@ -157,18 +162,16 @@ test "a damaged file is reported, and the other courses still work" {
 }
 
 test "a damaged file is still reported beside a second one, or after another course is saved" {
-  var game = App.new()
-  damage(hairpin)
+  damage("hairpin.json")
   has_second = each(true, false)
-  if has_second { damage(slalom) }
-  load_bests(saves_folder, edit game)
+  if has_second { damage("slalom.json") }
+  var player = opened_game()
   if not has_second {
-    game.restore_best(raced(first_crawl, first_crawl_keys()))
-    game.unsaved.add("First Crawl")
-    save_bests(saves_folder, edit game)
+    finish(edit player.game, first_crawl)
+    save_bests(saves_folder, edit player.game)
   }
 
-  expect words_on_screen(edit game).contains(`"hairpin.json" is damaged`)
+  expect player.words().contains(`"hairpin.json" is damaged`)
 }
 
 type FileState = missing | good | damaged | unreadable
@@ -176,30 +179,27 @@ type FileState = missing | good | damaged | unreadable
 test "the menu reports just the courses whose files are in trouble, whatever happens to others" (
   cases: [(FileState, Bool); 6],
 ) {
-  var game = App.new()
   for at, (state, _) in cases {
     course = race_courses[at]
     match state {
       :missing => {}
       :good => saves.save(saves_folder, raced(course, route_keys(course)))
-      :damaged => damage(course)
+      :damaged => damage(file_of(course))
       :unreadable => io.make_folders("{saves_folder}/{file_of(course)}")
     }
   }
 
-  load_bests(saves_folder, edit game)
+  var player = opened_game()
   for at, (_, is_raced) in cases {
     if not is_raced { continue }
-    course = race_courses[at]
-    game.restore_best(raced(course, route_keys(course)))
-    game.unsaved.add(course.title)
-    save_bests(saves_folder, edit game)
+    finish(edit player.game, race_courses[at])
+    save_bests(saves_folder, edit player.game)
   }
 
   for at, (state, _) in cases {
-    game.selected = place_in_menu(race_courses[at])
-    words = words_on_screen(edit game)
-    expect words.contains(file_of(game.course())) == (state is :damaged | :unreadable)
+    player.game.selected = place_in_menu(race_courses[at])
+    words = player.words()
+    expect words.contains(file_of(race_courses[at])) == (state is :damaged | :unreadable)
 
     // The others are named too, so every such title is on the screen twice.
     for other, (other_state, _) in cases {
@@ -214,8 +214,8 @@ test "the menu reports just the courses whose files are in trouble, whatever hap
 
 test "at the end, it names every best run that's being lost" {
   run_as_written()
-  damage(first_crawl)
-  damage(sidestep)
+  damage("first-crawl.json")
+  damage("sidestep.json")
   Stdin.after(1s, "s\r" + first_crawl_keys())
   Stdin.after(15s, "n" + route_keys(hairpin))
   Stdin.after(40s, "n" + route_keys(sidestep))
@@ -232,36 +232,14 @@ test "it says so if there's nowhere to keep the best runs" {
   expect main() == 2 and Log.lines.any(line => line.contains("set HOME"))
 }
 
-const loops_path: Path = "/home/bee/.local/share/racing-through-honey/loops.json"
-
-// Types these keys, and returns the words that are then on the screen.
-fn words_after(edit game: App, keys: Str) -> Text {
-  var session = ui.Session.new((80, 24))
-  session.send_keys(keys)
-  _ = session.render((edit provider) => with ui.View = edit provider { view.show(edit game) })
-  words_on_screen(edit game)
-}
-
-fn opened_game() -> App {
-  var game = App.new()
-  load_bests(saves_folder, edit game)
-  load_loops(saves_folder, edit game)
-  game
-}
-
-fn keep_five_loops() {
-  Stdin.after(1s, "\rdwaassddwk1rddwwaassk2raassddwwk3rssaawwddk4rasdwdwasak5")
-  Stdin.after(2s, "q")
-  expect main() == 0
-}
-
 test "the loops are there after a restart, and a race on them is saved as if it were typed" {
   run_as_written()
   keep_five_loops()
   expect io.list_names(saves_folder) == ["loops.json"]
   var restarted = opened_game()
   for keys in ["", "ss\r"] {
-    expect words_after(edit restarted, keys).contains("1 Crawl 2 Turn L 3 Turn R 4 Turn L 5 Crawl")
+    restarted.press(keys)
+    expect restarted.words().contains("1 Crawl 2 Turn L 3 Turn R 4 Turn L 5 Crawl")
   }
 
   // Each key after the first comes during the last notch that's planned.
@@ -269,14 +247,12 @@ test "the loops are there after a restart, and a race on them is saved as if it 
   var planned = 0
   for at, notches in [9, 8, 8, 8, 8, 8, 8, 8, 8, 8, 8, 9, 8, 9] {
     planned += notches
-    Stdin.after(1s + attempt.tick_length * (4 * planned - 2), "12112222113211"[at..=at])
+    Stdin.after(1s + attempt.tick_length * (4 * planned - 2), hairpin_numbers[at + 1..=at + 1])
   }
 
   Stdin.after(25s, "q")
   expect main() == 0
-  typed = "dwaassddwwaassddwdwwaassdwaassddwwaassddwdwwaassddwwaassddwwaassddwwaassd"
-    + "waassddwwaassddwaaassddwwddwwaassdwaassddwwaassddw"
-  expect saves.load(saves_folder, hairpin) == raced(hairpin, typed)
+  expect saves.load(saves_folder, hairpin) == raced(hairpin, hairpin_numbers_typed)
 }
 
 test "a race that's finished after g is saved as if swum straight, and is the ghost after a restart" {
@@ -292,8 +268,9 @@ test "a race that's finished after g is saved as if swum straight, and is the gh
   straight = raced(first_crawl, first_crawl_keys())
   expect saves.load(saves_folder, first_crawl) == straight
   var restarted = opened_game()
-  expect words_after(edit restarted, "s\r").contains("Best 300")
-  expect restarted.attempt?.ghost?.run == straight
+  restarted.choose(first_crawl)
+  expect restarted.words().contains("Best 300")
+  expect restarted.attempt().ghost?.run == straight
 }
 
 test "a race outlasts Alt and a letter, and arrow keys whose bytes come 0.1 s apart" {
@@ -323,22 +300,23 @@ test "two open games save only the keys that were kept in them" {
   run_as_written()
   keep_five_loops()
   var first = opened_game(), second = opened_game()
-  _ = words_after(edit first, "\rdak6")
-  save_loops(saves_folder, edit first)
-  expect not words_after(edit second, "\raassddwwk1").contains("6 Other")
-  save_loops(saves_folder, edit second)
+  first.press("\rdak6")
+  save_loops(saves_folder, edit first.game)
+  second.press("\raassddwwk1")
+  expect not second.words().contains("6 Other")
+  save_loops(saves_folder, edit second.game)
   var third = opened_game()
-  expect words_on_screen(edit third).contains("1 Turn R 2 Turn L 3 Turn R 4 Turn L 5 Crawl 6 Other")
+  expect third.words().contains("1 Turn R 2 Turn L 3 Turn R 4 Turn L 5 Crawl 6 Other")
 
   // A key that's been saved isn't written again, unless it's kept again.
-  _ = words_after(edit second, "k6")
-  _ = words_after(edit first, "k2")
-  save_loops(saves_folder, edit second)
-  save_loops(saves_folder, edit first)
-  expect opened_game().kept.by_key[6] == loop_at("", "aassddww")
-  _ = words_after(edit first, "k6")
-  save_loops(saves_folder, edit first)
-  expect opened_game().kept.by_key[6] == loop_at("", "da")
+  second.press("k6")
+  first.press("k2")
+  save_loops(saves_folder, edit second.game)
+  save_loops(saves_folder, edit first.game)
+  expect opened_game().game.kept.by_key[6] == loop_at("", "aassddww")
+  first.press("k6")
+  save_loops(saves_folder, edit first.game)
+  expect opened_game().game.kept.by_key[6] == loop_at("", "da")
 }
 
 test "damaged loops are reported and left alone, and everything else still works" {
@@ -347,12 +325,13 @@ test "damaged loops are reported and left alone, and everything else still works
   saves.save(saves_folder, raced(hairpin, route_keys(hairpin)))
   damaged = io.read_text(loops_path).replace(`"up","up"`, `"up"`)
   io.save(loops_path, damaged)
-  var game = opened_game()
-  words = words_on_screen(edit game)
+  var player = opened_game()
+  words = player.words()
   expect words.contains(`Can't load your loops: "loops.json" is damaged`)
-  expect words.contains("Hairpin 650 507") and game.kept.by_key.is_empty()
-  expect words_after(edit game, "\rddwwaassk22").contains("2 Turn L")
-  expect game.attempt?.stroke.upcoming() == moves_of("ddwwaass".repeat(2))
+  expect words.contains("Hairpin 650 507") and player.game.kept.by_key.is_empty()
+  player.press("\rddwwaassk22")
+  expect player.words().contains("2 Turn L")
+  expect player.plan() == moves_of("ddwwaass".repeat(2))
 
   // Nothing is lost if nothing was kept.
   Stdin.after(1s, "q")
@@ -374,7 +353,7 @@ test "a loop that can't be saved is reported in Practice, and is tried again unt
     _ = main()
   } else {
     _ = tasks.sleep(500ms)
-    io.save(loops_path, "shopping list")
+    damage("loops.json")
     _ = tasks.sleep(2505ms)
     io.remove(loops_path)
     _ = tasks.sleep(500ms)

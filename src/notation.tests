@@ -71,6 +71,18 @@ pub fn first_crawl_keys(pauses: Size = 0) -> Text {
   "dw" + ".".repeat(pauses) + "aassddww".repeat(10)
 }
 
+// Keeps a crawl, three turns and a crawl that crosses itself on 1 to 5, and retries after each.
+pub const five_loops_kept =
+  "dwaassddwk1r" + "ddwwaassk2r" + "aassddwwk3r" + "ssaawwddk4r" + "asdwdwasak5r"
+
+// With those loops, these numbers finish Hairpin in 470 ticks, and so do the notches that they
+// plan.
+pub const hairpin_numbers = "112112222113211"
+
+pub const hairpin_numbers_typed =
+  "dwaassddwwaassddwdwwaassdwaassddwwaassddwdwwaassddwwaassddwwaassddwwaassd"
+    + "waassddwwaassddwaaassddwwddwwaassdwaassddwwaassddw"
+
 pub fn route_keys(course: Course) -> Text { loop_keys(route(course.title)) }
 
 // The keys for a row of the loops that `keys_of` names.

@@ -1,69 +1,13 @@
-// A Session runs the view with no terminal.
-
-import extra/tui { Color, Frame, Run }
-import ./chart
 import ./course { Course }
 import ./hinges { Move }
-import ./inks { cells_in }
 import ./notation {
-  crosscurrents, first_crawl, first_crawl_keys, hairpin, moves_of, notches_of, place_in_menu,
-  practice_pool, race_courses, raced, route_keys, shape_after, sidestep, stirred_jar,
+  crosscurrents, first_crawl, first_crawl_keys, hairpin, hairpin_numbers, hairpin_numbers_typed,
+  moves_of, notches_of, place_in_menu, practice_pool, race_courses, raced, route_keys, shape_after,
+  sidestep, stirred_jar,
 }
+import ./player { Player, esc, esc_question, five_names, gate_help, how_to_keep }
 import ./stroke { Stroke }
 import ./swimmer { Swimmer }
-
-type Player { game: App = App.new(), session: ui.Session = ui.Session.new((80, 24)) }
-
-fn Player.on_course(course: Course) -> Player {
-  var player = Player {}
-  player.choose(course)
-  player
-}
-
-// Starts a course, from the top of the menu.
-fn Player.choose(edit self, course: Course) { @press("s".repeat(place_in_menu(course)) + "\r") }
-
-fn Player.race(self) -> Race { @game.attempt?.race else panic("the player is in the menu") }
-
-fn Player.frame(edit self) -> Frame {
-  @session.render((edit provider) => with ui.View = edit provider { show(edit @game) })
-}
-
-fn Player.screen(edit self) -> Text { @frame().text() }
-
-// As in the game, Esc and the key after it are two keys.
-fn Player.press(edit self, keys: Str) {
-  @session.send_keys(keys, uses_alt: false)
-  _ = @screen()
-}
-
-fn Player.wait(edit self, ticks: Int) {
-  for _ in 0..ticks {
-    @session.advance(tick_length)
-    _ = @screen()
-  }
-}
-
-// Returns how many ticks it took for the hinges to stop.
-fn Player.finish_stroke(edit self) -> Int {
-  var ticks = 0
-  while @game.attempt is some(current) and current.stroke.peek() is not :rest {
-    @game.tick()
-    ticks += 1
-  }
-
-  ticks
-}
-
-fn Player.sees(edit self, parts: [Str]) -> Bool {
-  screen = @screen()
-  parts.all(part => screen.contains(part))
-}
-
-// Returns the left of the screen, where there's only the pool.
-fn Player.pool(edit self) -> List<List<Char>> {
-  @screen().lines()[2..20].map(line => copy line.char_list().first_items(50))
-}
 
 test "the chart draws the stroke as it's made, and marks what's planned" {
   var player = Player.on_course(practice_pool)
@@ -194,6 +138,11 @@ fn Typist.press_key(edit self, key: Char) {
   @last_live_key = key
 }
 
+fn Typist.wait(edit self, ticks: Int) {
+  if @is_paused { return }
+  for _ in 0..ticks { _ = @stroke.next_move() }
+}
+
 // The first loop ends in a corner of the chart, where d and w do nothing.
 test "in any mix of keys, a first b reverses the loop, and one that follows it is like Enter" (
   steps: List<(u8, u8)>,
@@ -205,38 +154,18 @@ test "in any mix of keys, a first b reverses the loop, and one that follows it i
   for (choice, wait) in steps.first_items(8) {
     player.press(phrases[choice % phrases.size])
     typist.press(phrases[choice % phrases.size])
-    expect player.game.attempt?.stroke.upcoming() == typist.stroke.upcoming()
-    for _ in 0..wait {
-      player.game.tick()
-      if not typist.is_paused { _ = typist.stroke.next_move() }
-    }
+    expect player.plan() == typist.stroke.upcoming()
+    player.fast_forward(wait)
+    typist.wait(wait)
   }
 }
-
-const five_loops = ["dwaassddw", "ddwwaass", "aassddww", "ssaawwdd", "asdwdwasa"]
-
-// Keeps `five_loops` on the keys 1 to 5 in the Practice Pool, and then picks a course.
-fn Player.with_loops(course: Course = practice_pool) -> Player {
-  var player = Player.on_course(practice_pool)
-  for at, keys in five_loops { player.press("{keys}k{at + 1}r") }
-  player.press("\x1b")
-  player.choose(course)
-  player
-}
-
-fn Player.plan(self) -> List<Move> {
-  @game.attempt?.stroke.upcoming() else panic("the player is in the menu")
-}
-
-const five_names = "1 Crawl   2 Turn L  3 Turn R  4 Turn L  5 Crawl"
-const how_to_keep = "k, then 1 to 6, keeps a loop"
 
 test "the keys start empty, and then the menu and every course name those in use" {
   course = each(courses)
   var fresh = Player.on_course(course), player = Player.with_loops(course)
   expect fresh.sees([how_to_keep]) and fresh.game.kept.by_key.is_empty()
   expect player.sees([five_names, how_to_keep]) and not player.sees(["Crawl   6"])
-  player.press("\x1b")
+  player.press(esc)
   expect player.sees(["RACING THROUGH HONEY", five_names])
 }
 
@@ -286,12 +215,6 @@ test "the question waits while the clock runs, and a loop can be kept after the 
   planned = player.plan()
   player.press("1")
   expect player.sees(["1 Crawl   2 Crawl", "300 ticks"]) and player.plan() == planned
-}
-
-// A chart that's at rest in the middle has five rows of five marks.
-fn Player.has_two_whole_charts(edit self) -> Bool {
-  screen = @screen()
-  screen.count("·   ·   ·   ·   ·") == 8 and screen.count("·   ·   ●   ·   ·") == 2
 }
 
 test "at 80 by 24, six of the longest names fit, and both charts are whole" {
@@ -346,16 +269,12 @@ test "holding 1 finishes First Crawl in 300 ticks" {
 test "a race on the number keys has the very run that typing its notches has" {
   var player = Player.with_loops(hairpin)
   ticks_left = each(1..4)
-  for key in "112112222113211".chars {
+  for key in hairpin_numbers.chars {
     player.press("{key}")
     while player.plan().size > ticks_left and player.game.is_swimming() { player.game.tick() }
   }
 
-  typed = raced(
-    hairpin,
-    "dwaassddwwaassddwdwwaassdwaassddwwaassddwdwwaassddwwaassddwwaassddwwaassd"
-      + "waassddwwaassddwaaassddwwddwwaassdwaassddwwaassddw",
-  )
+  typed = raced(hairpin, hairpin_numbers_typed)
   expect typed.ticks() == 470 and player.game.bests.on("Hairpin") == typed
 }
 
@@ -447,7 +366,11 @@ fn Model.plan(self) -> List<Move> { copy @typed().upcoming()[@steps_done..] }
 
 fn Model.latest_loop(self) -> List<Move>? { @whole_lap else @typed().latest_loop() }
 
-fn Model.press(edit self, key: Char) {
+fn Model.press(edit self, keys: Str) {
+  for key in keys.chars { @press_key(key) }
+}
+
+fn Model.press_key(edit self, key: Char) {
   if replace(edit @is_asking, key == 'k') and key is '1'..='6' {
     if @latest_loop() is some(lap) { @kept[key] = (@typed().planned_shape, lap) }
     return
@@ -485,6 +408,10 @@ fn Model.tick(edit self) {
   move = @notches.get(@steps_done / 4) else :rest
   if move is not :rest { @steps_done += 1 }
   @race.tick(move)
+}
+
+fn Model.wait(edit self, ticks: Int) {
+  for _ in 0..ticks { @tick() }
 }
 
 fn Model.go_back(edit self) {
@@ -548,15 +475,15 @@ test "any mix of keys plans what the model does, and has the same latest loop" (
   var player = Player.on_course(practice_pool), model = Model {}
   opening = "asdwdwasak1dddwwaassk2"
   player.press(opening)
-  for key in opening.chars { model.press(key) }
+  model.press(opening)
   for (choice, wait) in steps {
     keys = (phrases[..] + strokes)[choice % (phrases.size + strokes.size)]
     player.press(keys)
-    for key in keys.chars { model.press(key) }
+    model.press(keys)
     expect player.plan() == model.plan()
-    expect player.game.attempt?.stroke.latest_loop() == model.latest_loop()
-    for _ in 0..wait { player.game.tick() }
-    if not model.is_paused { model.steps_done += min(Int(wait), model.plan().size) }
+    expect player.attempt().stroke.latest_loop() == model.latest_loop()
+    player.fast_forward(wait)
+    model.wait(wait)
   }
 }
 
@@ -572,24 +499,18 @@ test "any mix of keys with g has the model's race and plan, on courses with and 
   var player = Player.on_course(course), model = Model { race: Race.new(course) }
   opening = "dwaassddwk1gddwwaassk2g" + route_keys(course)
   player.press(opening)
-  for key in opening.chars { model.press(key) }
-  for _ in 0..100 + head_start % 500 {
-    player.game.tick()
-    model.tick()
-  }
-
+  model.press(opening)
+  player.fast_forward(100 + head_start % 500)
+  model.wait(100 + head_start % 500)
   for (choice, wait) in steps {
     keys = (phrases[..] + others)[choice % (phrases.size + others.size)]
     player.press(keys)
-    for key in keys.chars { model.press(key) }
+    model.press(keys)
     expect player.plan() == model.plan()
-    expect player.game.attempt?.stroke.latest_loop() == model.latest_loop()
+    expect player.attempt().stroke.latest_loop() == model.latest_loop()
     expect player.sees(["Back at gate"]) == (model.notches_at_gate is not none)
-    for _ in 0..wait {
-      player.game.tick()
-      model.tick()
-    }
-
+    player.fast_forward(wait)
+    model.wait(wait)
     expect player.race() == model.race
   }
 }
@@ -599,7 +520,7 @@ test "the menu goes round the courses, and Esc comes back to it" {
   expect player.sees(["▶ Practice Pool", "First Crawl    350"])
   player.press("w\r")
   expect player.sees(["Stirred Jar", "Gates 0/4", "0 ticks"])
-  player.press("\x1b")
+  player.press(esc)
   expect player.sees(["RACING THROUGH HONEY", "▶ Stirred Jar"])
 }
 
@@ -622,7 +543,7 @@ test "after a quarter of an hour's rest in currents, the clock still runs and th
   (course, gates) = each((crosscurrents, "Gates 0/3"), (stirred_jar, "Gates 3/4"))
   var player = Player.on_course(course)
   player.press("w")
-  for _ in 0..22_500 { player.game.tick() }
+  player.fast_forward(22_500)
   expect player.sees([gates, "22,500 ticks"])
   player.press("d")
   player.wait(10)
@@ -646,7 +567,7 @@ test "Stirred Jar is finished by riding the swirl and then breaking away" {
   var player = Player.on_course(stirred_jar)
   expect player.sees(["Ride the swirl once round, and then break away into still honey."])
   player.press(route_keys(stirred_jar))
-  for _ in 0..1000 { player.game.tick() }
+  player.fast_forward(1000)
   expect player.sees(["Gates 4/4", "Par 1100", "897 ticks (35.88 s)", "203 faster than par"])
 }
 
@@ -666,7 +587,7 @@ test "the best run returns as a ghost with its own chart, and waits for the firs
   player.press("d" + first_crawl_keys())
   player.wait(400)
   expect player.sees(["12 slower than your ghost"]) and not player.sees(["New best!"])
-  player.press("\x1b")
+  player.press(esc)
   expect player.sees(["First Crawl    350   300"])
 }
 
@@ -679,23 +600,8 @@ test "the results give the race's own time, and compare it with the ghost's whol
   var player = Player {}
   player.game.restore_best(raced(first_crawl, first_crawl_keys(pauses: 2)))
   player.press("s\r" + "ad".repeat(flaps) + first_crawl_keys())
-  for _ in 0..1200 { player.game.tick() }
+  player.fast_forward(1200)
   expect player.sees([time, verdict]) and player.sees(["New best!"]) == (flaps == 0)
-}
-
-// Expects the pool and the lower chart to show a ghost that's in the same state as `past`.
-fn Player.expect_ghost(edit self, past: Race) {
-  var water = Frame.new((61, 18)), paper = Frame.new((chart.columns, chart.rows))
-  pool.draw(edit water, @race(), [], past.swimmer)
-  chart.draw(edit paper, past.swimmer.shape, past.moves, [], palette.ghost_head)
-  var expected = Frame.new((80, 24))
-  expected.put_frame(0, 2, water)
-  expected.put_frame(62, 13, paper)
-  expected.put(68, 12, "Ghost", on_panel(palette.ghost_head))
-
-  inks = [palette.ghost, palette.ghost_head]
-  expect cells_in(@frame(), inks).filter(((_, row, _)) => row >= 2) == cells_in(expected, inks)
-  expect not cells_in(water, inks).is_empty()
 }
 
 test "on every course, the pool and the chart show the best run as it was at the clock's tick" {
@@ -716,19 +622,6 @@ test "on every course, the pool and the chart show the best run as it was at the
     player.press("p")
   }
 }
-
-// Holds 1 until the clock gets to this tick.
-fn Player.crawl_until(edit self, tick: Size) {
-  for _ in @race().ticks()..tick {
-    @press("1")
-    @game.tick()
-  }
-
-  expect @race().ticks() == tick
-}
-
-// The pool and the charts, in their colors.
-fn Player.picture(edit self) -> List<List<Run>> { copy @frame().runs()[2..20] }
 
 test "g drops what came after the latest gate, and the race counts as if it were swum straight" {
   var player = Player.with_loops(first_crawl), straight = Player.with_loops(first_crawl)
@@ -846,7 +739,7 @@ test "the ghost goes back with the clock, and g works after a finish that isn't 
     player.press("g")
     player.wait(10)
     expect player.sees(["Gates 2/3", "225 ticks"]) and not player.sees(["Finished"])
-    expect player.game.attempt?.ghost?.race == past
+    expect player.attempt().ghost?.race == past
     player.expect_ghost(past)
     player.crawl_until(325)
     expect player.sees(["Finished", "325 ticks", "25 slower than your ghost"])
@@ -872,8 +765,6 @@ test "g after a new best keeps it, and races against it" {
   expect player.game.bests.on("First Crawl") == best
 }
 
-const gate_help = "g retry from gate"
-
 test "the screen says what g does once a gate is passed, and so does the Finished box" {
   var player = Player.with_loops(first_crawl)
   player.crawl_until(100)
@@ -895,7 +786,7 @@ test "at 80 by 24, what's said about g takes nothing else off the screen" {
     player.press(typed)
     expect player.sees([news, gate_help, five_names, last_words, keys, hairpin.advice])
     expect player.sees(["Hairpin   Gates 1/4", "Best 507   Par 650"]) and not player.sees(["…"])
-    current = player.game.attempt else panic("the player is in the menu")
+    current = copy player.attempt()
     player.expect_chart(3, current.race, player.plan(), palette.player)
     player.expect_chart(
       13,
@@ -908,36 +799,21 @@ test "at 80 by 24, what's said about g takes nothing else off the screen" {
   expect not player.sees(["which key?"])
 }
 
-// Expects the whole chart of this run, from the row `top` down.
-fn Player.expect_chart(edit self, top: Size, run: Race, upcoming: [Move], ink: Color) {
-  var paper = Frame.new((chart.columns, chart.rows))
-  chart.draw(edit paper, run.swimmer.shape, run.moves, upcoming, ink)
-  lines = @screen().lines().map(line => line.pad_end(80).char_list())
-  for row, drawn in paper.text().lines() {
-    expect lines[top + row][62..79] == drawn.pad_end(chart.columns).char_list()
-  }
-}
-
 test "there's room for g beside the longest title, an hour's times and a long description" {
   var player = Player {}
   slow = "da" + ".".repeat(25_000) + route_keys(crosscurrents)
   player.game.restore_best(raced(crosscurrents, slow))
   player.choose(crosscurrents)
   player.press("da")
-  for _ in 0..100_008 { player.game.tick() }
+  player.fast_forward(100_008)
   player.press(route_keys(crosscurrents))
-  for _ in 0..150 { player.game.tick() }
+  player.fast_forward(150)
   player.press("g")
   expect player.sees(["Crosscurrents   Gates 1/3   100,", "Back at gate 1", "Best 100", "Par 650"])
   expect not player.sees(["…"])
   player.press("sd" + "aassddww")
   expect player.sees(["0.44 ahead, 0.14 to the right, turns 34° right", gate_help])
 }
-
-const esc = "\x1b"
-const esc_question = "Paused. Esc again leaves, and p carries on."
-
-fn Player.is_in_menu(edit self) -> Bool { @sees(["RACING THROUGH HONEY"]) }
 
 test "Alt and a letter, or a broken arrow key, only pauses the race" {
   var player = Player.with_loops(first_crawl)
@@ -1012,11 +888,8 @@ test "in any mix of keys, Esc is a pause with p, unless it follows an Esc or no 
     steady.press(opening)
   }
 
-  for _ in 0..head_start % 400 {
-    player.game.tick()
-    steady.game.tick()
-  }
-
+  player.fast_forward(head_start % 400)
+  steady.fast_forward(head_start % 400)
   for (choice, wait) in steps {
     key = if choice % 3 == 0 { esc } else { others[choice / 3 % others.size] }
     player.press(key)
@@ -1087,7 +960,7 @@ test "on every screen, every capital does just what its small letter does" {
   )
   var before = Player {}
   before.press(opening)
-  for _ in 0..ticks { before.game.tick() }
+  before.fast_forward(ticks)
   before.press(last_keys)
   for letter in "abcdefghijklmnopqrstuvwxyz".chars {
     var small = Player { game: before.game }, capital = Player { game: before.game }
@@ -1126,7 +999,7 @@ test "the menu shows a very long best whole, and apart from the par" {
   var player = Player {}
   player.game.restore_best(raced(first_crawl, first_crawl_keys()))
   player.game.restore_best(finished_in(sidestep, route_keys(sidestep), best))
-  words = player.screen().words().list().join(" ")
+  words = player.words()
   expect words.contains("First Crawl 350 300") and words.contains("Sidestep 380 {best}")
 }
 
@@ -1166,7 +1039,7 @@ test "the loops that the hints describe find all three skills" {
 test "no keys make the game forget a best that's waiting to be saved" (choices: List<u8>) {
   var player = Player.on_course(first_crawl)
   player.press(first_crawl_keys())
-  for _ in 0..300 { player.game.tick() }
+  player.fast_forward(300)
   _ = player.screen()
   for choice in choices.first_items(10) {
     events = player.session.active_events()
