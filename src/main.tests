@@ -227,6 +227,19 @@ test "at the end, it names every best run that's being lost" {
   }
 }
 
+test "files go under XDG_DATA_HOME, or else LOCALAPPDATA, before HOME" {
+  run_as_written()
+  Env.vars["LOCALAPPDATA"] = "/local"
+  has_xdg = each(true, false)
+  if has_xdg { Env.vars["XDG_DATA_HOME"] = "/xdg" }
+  Stdin.after(1s, "\rdak1")
+  Stdin.after(2s, "q")
+  expect main() == 0
+  file = "{if has_xdg { "/xdg" } else { "/local" }}/racing-through-honey/loops.json"
+  expect Fs.files.keys() == [file]
+  expect Fs.files[file].utf8() == `{"by_key":[[1,{"head":0,"tail":0,"notches":["right","left"]}]]}`
+}
+
 test "it says so if there's nowhere to keep the best runs" {
   Env.vars = Map()
   expect main() == 2 and Log.lines.any(line => line.contains("set HOME"))
@@ -372,4 +385,50 @@ test "with a full disk, it names both the loops and the best run that are being 
   for lost in ["Can't save your loops", "Can't save your best run"] {
     expect Log.lines.any(line => line.contains(lost))
   }
+}
+
+const three_files = ["hairpin.json", "sidestep.json", "loops.json"]
+const quick_sidestep = "ssaawwddddwwaassddwwaassaassddwwddwwaass"
+
+test "the menu spells out the chosen course's report, or else the loops', and names the others" {
+  for file in three_files { damage(file) }
+  var player = opened_game()
+  expect player.sees([
+    `Can't load your loops: "loops.json" is damaged, so move it away`,
+    "Also in trouble: Hairpin, Sidestep",
+  ])
+  player.press("ss")
+  expect player.sees([
+    `Can't load your best run of Hairpin: "hairpin.json" is damaged, so move it away`,
+    "Also in trouble: Sidestep, Your loops",
+  ])
+}
+
+test "a loop's failed save is reported while swimming, and a best's takes its place at the finish" {
+  for file in three_files { damage(file) }
+  var player = opened_game()
+  player.choose(sidestep)
+  player.press(quick_sidestep + "k1")
+  save_loops(saves_folder, edit player.game)
+  player.wait(119)
+  expect player.sees(["Can't save your loops"]) and not player.sees(["Also in trouble"])
+  player.wait(1)
+  save_bests(saves_folder, edit player.game)
+  expect player.sees([
+    "120 ticks",
+    "Can't save your best run of Sidestep",
+    "Also in trouble: Hairpin, Your loops",
+  ])
+}
+
+test "at the end, it prints the bests that are being lost before the loops" {
+  run_as_written()
+  for file in three_files { damage(file) }
+  Stdin.after(1s, "sss\r{quick_sidestep}k1")
+  Stdin.after(8s, "q")
+  expect main() == 1
+  expect Log.lines == [
+    `honey: Can't save your best run of Sidestep: "sidestep.json" is damaged, so move it away`,
+    `honey: Can't save your loops: "loops.json" is damaged, so move it away`,
+  ]
 }

@@ -47,6 +47,11 @@ pub fn Player.press(edit self, keys: Str) {
   _ = @screen()
 }
 
+pub fn Player.paste(edit self, text: Str) {
+  @session.send_event(:paste(text))
+  _ = @screen()
+}
+
 // Starts a course, from the top of the menu.
 pub fn Player.choose(edit self, course: Course) { @press("s".repeat(place_in_menu(course)) + "\r") }
 

@@ -33,6 +33,19 @@ test "it takes two Escs to leave a race, and the first one asks" {
   expect player.is_in_menu()
 }
 
+test "a paste, or a key that a pause ignores, ends the question and leaves the race paused" {
+  var player = Player.on_course(first_crawl)
+  player.press("dwaassddwk2")
+  player.wait(5)
+  player.press(esc)
+  expect player.sees([esc_question])
+  key: Str? = each(none, "\r", "\t", "\x1b[D")
+  if key is some(typed) { player.press(typed) } else { player.paste("p") }
+  expect player.sees(["Paused. Press p to carry on."]) and not player.sees([esc_question])
+  player.press(esc)
+  expect player.sees([esc_question])
+}
+
 test "after Esc at a gate, p goes on waiting, g goes back another, and r starts afresh" {
   var player = Player.with_loops(first_crawl)
   player.crawl_until(250)

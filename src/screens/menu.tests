@@ -17,6 +17,17 @@ test "the menu goes round the courses, and Esc comes back to it" {
   expect player.sees(["RACING THROUGH HONEY", "▶ Stirred Jar"])
 }
 
+test "the keys of a race change nothing in the menu" {
+  var player = Player.with_loops()
+  player.press(esc)
+  game = copy player.game
+  screen = player.screen()
+  for key in "1k2grnpb ".chars {
+    player.press("{key}")
+    expect player.game == game and player.screen() == screen
+  }
+}
+
 // Finishes a course with no currents in this many ticks, by resting after the first notch.
 fn finished_in(course: Course, keys: Str, ticks: Size) -> Race {
   moves = raced(course, keys).moves

@@ -51,6 +51,15 @@ test "any other key cancels the question, even one that has no job" {
   expect player.sees(["Key 6 is empty."])
 }
 
+test "a paste neither answers the question nor cancels it" {
+  var player = Player.on_course(first_crawl)
+  player.press("dwaassddwk")
+  player.paste("1")
+  expect player.sees(["Keep it on which key?"])
+  player.press("2")
+  expect player.sees(["2 Crawl"]) and player.game.kept.by_key.keys() == [2]
+}
+
 test "the question waits while the clock runs, and a loop can be kept after the finish" {
   var player = Player.on_course(first_crawl)
   player.press(first_crawl_keys() + "k")

@@ -48,3 +48,18 @@ test "Practice ticks off a number's lap as if it were typed, and Space drops it"
   player.wait(50)
   expect player.sees(["✓ Turn", "· Crawl"]) and player.race().swimmer.shape == shape_after("d")
 }
+
+test "a number's lap that's entered where it crosses itself is ticked off lobe by lobe" {
+  var player = Player.on_course(practice_pool)
+  player.press("adsdwawask1")
+  _ = player.finish_stroke()
+  expect player.sees(["✓ Crawl", "1 Crawl"])
+  player.press("r")
+  expect player.sees(["1 Crawl"]) and not player.sees(["✓"])
+  player.press("1")
+  _ = player.finish_stroke()
+  expect player.sees(["This loop: 0.21 ahead"]) and not player.sees(["✓"])
+  player.press("1")
+  _ = player.finish_stroke()
+  expect player.sees(["✓ Crawl"])
+}

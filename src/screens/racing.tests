@@ -1,7 +1,8 @@
 // A race's clock, its pause, the way to its next gate and its finish.
 import ../hinges
-import ../notation { crosscurrents, first_crawl, route_keys, stirred_jar }
-import ../player { Player }
+import ../notation { crosscurrents, first_crawl, practice_pool, route_keys, stirred_jar }
+import ../player { Player, esc }
+import ../race { Race }
 
 test "a pause stops the clock and the current, and takes no strokes" {
   var player = Player.on_course(stirred_jar)
@@ -40,6 +41,15 @@ test "as gate 1 goes out of sight, the arrow to it takes its place" {
   expect pool_rows.count("1") == if has_arrow { 0 } else { 2 }
 }
 
+test "the arrow waits until the gate's middle is out of sight, though a post may still be in it" {
+  (laps, posts, has_arrow) = each((3, 1, false), (4, 1, true), (6, 0, true))
+  var player = Player.on_course(first_crawl)
+  player.press("aassddww".repeat(3) + "dw" + "aassddww".repeat(laps))
+  _ = player.finish_stroke()
+  pool_rows = player.screen().lines()[2..20].join("\n")
+  expect pool_rows.count("1") == posts and pool_rows.contains(" gate") == has_arrow
+}
+
 test "a race ends with its time, and r or n starts another" {
   var player = Player.on_course(first_crawl)
   player.wait(20)
@@ -58,4 +68,21 @@ test "Stirred Jar is finished by riding the swirl and then breaking away" {
   player.press(route_keys(stirred_jar))
   player.fast_forward(1000)
   expect player.sees(["Gates 4/4", "Par 1100", "897 ticks (35.88 s)", "203 faster than par"])
+}
+
+test "n waits for the finish and goes round to the Practice Pool, and p does nothing after it" {
+  var player = Player.on_course(stirred_jar)
+  player.press(route_keys(stirred_jar))
+  player.fast_forward(100)
+  player.press("n")
+  player.wait(5)
+  expect player.sees(["Stirred Jar", "105 ticks"])
+  player.fast_forward(800)
+  finished = player.screen()
+  player.press("p")
+  expect finished.contains("Finished") and player.screen() == finished
+  player.press("n")
+  expect player.race() == Race.new(practice_pool)
+  player.press(esc)
+  expect player.sees(["▶ Practice Pool"])
 }
