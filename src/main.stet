@@ -39,7 +39,7 @@ const screen_options = ui.Options { uses_mouse: false, uses_alt: false }
 fn load_bests(folder: Path, edit app: App) {
   for course in courses {
     if course.is_practice() { continue }
-    saved = saves.load(folder, course) catch e {
+    saved = saves.load_best(folder, course) catch e {
       app.warnings[course.title] = "Can't load your best run of {course.title}: {e}"
       continue
     }
@@ -51,7 +51,10 @@ fn load_bests(folder: Path, edit app: App) {
 // A run that can't be saved stays in `unsaved`, to be tried again, and doesn't hold up the others.
 fn save_bests(folder: Path, edit app: App) {
   for title in app.unsaved.keys() {
-    saves.save(folder, app.bests.on(title) else panic("an unsaved run is a best run")) catch e {
+    saves.save_best(
+      folder,
+      app.bests.on(title) else panic("an unsaved run is a best run"),
+    ) catch e {
       app.warnings[title] = "Can't save your best run of {title}: {e}"
       continue
     }

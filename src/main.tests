@@ -23,7 +23,7 @@ const saves_folder: Path = "/home/bee/.local/share/racing-through-honey"
 
 const loops_path: Path = "/home/bee/.local/share/racing-through-honey/loops.json"
 
-fn saved_ticks() -> Size? { saves.load(saves_folder, first_crawl)?.ticks() }
+fn saved_ticks() -> Size? { saves.load_best(saves_folder, first_crawl)?.ticks() }
 
 fn file_of(course: Course) -> Text { "{course.title.lower_ascii().replace(" ", "-")}.json" }
 
@@ -102,7 +102,7 @@ test "an old Stirred Pot file is left alone, and has no bearing on Stirred Jar" 
   run_as_written()
   old_moves = moves_of(loop_keys(old_way_round))[..532].map(move => "\"{move.name}\"")
   old_contents = each(`{"moves":[` + old_moves.join(",") + "]}", "shopping list")
-  saves.save(saves_folder, raced(hairpin, route_keys(hairpin)))
+  saves.save_best(saves_folder, raced(hairpin, route_keys(hairpin)))
   io.save("{saves_folder}/stirred-pot.json", old_contents)
 
   var started = opened_game()
@@ -114,7 +114,7 @@ test "an old Stirred Pot file is left alone, and has no bearing on Stirred Jar" 
   expect main() == 0 and Log.lines.is_empty()
   expect not ["Ghost", "Can't", "Pot"].any(word => Stdout.out.contains(word))
   expect io.list_names(saves_folder) == ["hairpin.json", "stirred-jar.json", "stirred-pot.json"]
-  expect saves.load(saves_folder, stirred_jar) == raced(stirred_jar, route_keys(stirred_jar))
+  expect saves.load_best(saves_folder, stirred_jar) == raced(stirred_jar, route_keys(stirred_jar))
   expect io.read_text("{saves_folder}/stirred-pot.json") == old_contents
 
   var restarted = opened_game()
@@ -129,7 +129,7 @@ test "a save that fails is tried again, and doesn't hold up another course's" {
   save_bests(saves_folder, edit game)
   expect game.unsaved.keys() == ["First Crawl"] and game.warnings.keys() == ["First Crawl"]
   expect game.warnings["First Crawl"].contains("Can't save")
-  expect saves.load(saves_folder, hairpin) is not none
+  expect saves.load_best(saves_folder, hairpin) is not none
   io.remove("{saves_folder}/first-crawl.json")
   save_bests(saves_folder, edit game)
   expect game.unsaved.is_empty() and game.warnings.is_empty() and saved_ticks() == 300
@@ -183,7 +183,7 @@ test "the menu reports just the courses whose files are in trouble, whatever hap
     course = race_courses[at]
     match state {
       :missing => {}
-      :good => saves.save(saves_folder, raced(course, route_keys(course)))
+      :good => saves.save_best(saves_folder, raced(course, route_keys(course)))
       :damaged => damage(file_of(course))
       :unreadable => io.make_folders("{saves_folder}/{file_of(course)}")
     }
@@ -265,7 +265,7 @@ test "the loops are there after a restart, and a race on them is saved as if it 
 
   Stdin.after(25s, "q")
   expect main() == 0
-  expect saves.load(saves_folder, hairpin) == raced(hairpin, hairpin_numbers_typed)
+  expect saves.load_best(saves_folder, hairpin) == raced(hairpin, hairpin_numbers_typed)
 }
 
 test "a race that's finished after g is saved as if swum straight, and is the ghost after a restart" {
@@ -279,7 +279,7 @@ test "a race that's finished after g is saved as if swum straight, and is the gh
   Stdin.after(25s, "q")
   expect main() == 0
   straight = raced(first_crawl, first_crawl_keys())
-  expect saves.load(saves_folder, first_crawl) == straight
+  expect saves.load_best(saves_folder, first_crawl) == straight
   var restarted = opened_game()
   restarted.choose(first_crawl)
   expect restarted.words().contains("Best 300")
@@ -294,7 +294,7 @@ test "a race outlasts Alt and a letter, and arrow keys whose bytes come 0.1 s ap
   Stdin.after(10s, "p")
   Stdin.after(20s, "q")
   expect main() == 0
-  expect saves.load(saves_folder, first_crawl) == raced(first_crawl, first_crawl_keys())
+  expect saves.load_best(saves_folder, first_crawl) == raced(first_crawl, first_crawl_keys())
 }
 
 test "a loop is saved as soon as it's kept" {
@@ -335,7 +335,7 @@ test "two open games save only the keys that were kept in them" {
 test "damaged loops are reported and left alone, and everything else still works" {
   run_as_written()
   keep_five_loops()
-  saves.save(saves_folder, raced(hairpin, route_keys(hairpin)))
+  saves.save_best(saves_folder, raced(hairpin, route_keys(hairpin)))
   damaged = io.read_text(loops_path).replace(`"up","up"`, `"up"`)
   io.save(loops_path, damaged)
   var player = opened_game()

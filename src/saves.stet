@@ -33,28 +33,28 @@ pub fn folder() -> Path? {
     else settings.path("HOME/.local/share/racing-through-honey")
 }
 
-pub fn load(saves: Path, course: Course) -> Race? {
-  contents = io.read("{saves}/{file_name(course)}") catch io.Error { reason: :missing, .. } {
+pub fn load_best(saves: Path, course: Course) -> Race? {
+  contents = io.read("{saves}/{best_file(course)}") catch io.Error { reason: :missing, .. } {
     return none
   }
 
-  decode(contents, course)
+  decode_best(contents, course)
 }
 
 // Another game may have saved a faster run since this one started, and then that one stays. A file
 // that can't be understood is left alone too, and this fails.
-pub fn save(saves: Path, run: Race) {
+pub fn save_best(saves: Path, run: Race) {
   require run.is_finished()
 
   io.make_folders(saves)
-  io.update("{saves}/{file_name(run.course)}", contents => updated(contents, run))
+  io.update("{saves}/{best_file(run.course)}", contents => with_best(contents, run))
 }
 
 // Returns what a course's file should hold once this run has been offered to it.
-fn updated(contents: [u8]?, run: Race) -> List<u8> {
+fn with_best(contents: [u8]?, run: Race) -> List<u8> {
   // Only a faster run replaces a saved one, and a damaged file is never replaced.
   claim if contents is some(saved) and succeeds and result != saved {
-    decode(saved, run.course).moves.size > run.moves.size
+    decode_best(saved, run.course).moves.size > run.moves.size
   }
 
   // A first run or a faster one is always written, move for move.
@@ -62,21 +62,21 @@ fn updated(contents: [u8]?, run: Race) -> List<u8> {
     succeeds and json.spells(result, SavedRun { moves: run.moves })
   }
 
-  claim if contents is some(saved) and decode(saved, run.course) returns best {
+  claim if contents is some(saved) and decode_best(saved, run.course) returns best {
     succeeds
       and (best.moves.size <= run.moves.size or json.spells(result, SavedRun { moves: run.moves }))
   }
 
-  if contents is some(saved) and decode(saved, run.course).ticks() <= run.ticks() {
+  if contents is some(saved) and decode_best(saved, run.course).ticks() <= run.ticks() {
     return copy saved
   }
 
   json.encode(SavedRun { moves: run.moves }).into_bytes()
 }
 
-fn file_name(course: Course) -> Text { "{course.title.lower_ascii().replace(" ", "-")}.json" }
+fn best_file(course: Course) -> Text { "{course.title.lower_ascii().replace(" ", "-")}.json" }
 
-fn decode(contents: [u8], course: Course) -> Race {
+fn decode_best(contents: [u8], course: Course) -> Race {
   // What was written comes back as the same run.
   claim every run: Race {
     if run.is_finished()
@@ -86,8 +86,8 @@ fn decode(contents: [u8], course: Course) -> Race {
     }
   }
 
-  saved = json.decode_saved<SavedRun>(contents) catch _ { fail Damaged { file: file_name(course) } }
-  Race.replayed(course, saved.moves) else fail Damaged { file: file_name(course) }
+  saved = json.decode_saved<SavedRun>(contents) catch _ { fail Damaged { file: best_file(course) } }
+  Race.replayed(course, saved.moves) else fail Damaged { file: best_file(course) }
 }
 
 pub fn load_loops(saves: Path) -> Map<Number, Loop> {

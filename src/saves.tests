@@ -13,13 +13,13 @@ const file = "saves/first-crawl.json"
 
 fn run_with(pauses: Size) -> Race { raced(first_crawl, first_crawl_keys(pauses)) }
 
-fn saved_ticks() -> Size? { load("saves", first_crawl)?.ticks() }
+fn saved_ticks() -> Size? { load_best("saves", first_crawl)?.ticks() }
 
 test "a run comes back exactly as it was saved" {
   expect saved_ticks() is none
-  save("saves", run_with(1))
-  expect load("saves", first_crawl) == run_with(1) and Fs.files.has(file)
-  expect load("saves", hairpin) is none
+  save_best("saves", run_with(1))
+  expect load_best("saves", first_crawl) == run_with(1) and Fs.files.has(file)
+  expect load_best("saves", hairpin) is none
 }
 
 // These figures were recorded from each course's first version. If one changes, then so has the
@@ -36,29 +36,29 @@ test "a run that an earlier version saved still loads, and ends in the same plac
   moves = moves_of(route_keys(course))[..ticks].map(move => "\"{move.name}\"")
   io.make_folders("saves")
   io.save("saves/{name}", `{"moves":[` + moves.join(",") + "]}")
-  expect load("saves", course)?.swimmer.place == Place { x, y }
+  expect load_best("saves", course)?.swimmer.place == Place { x, y }
 }
 
 test "in a tie, the run that was saved first stays" {
   first = run_with(2)
   second = raced(first_crawl, "ad" + first_crawl_keys())
   expect second.ticks() == first.ticks()
-  save("saves", first)
-  save("saves", second)
-  expect load("saves", first_crawl) == first
+  save_best("saves", first)
+  save_best("saves", second)
+  expect load_best("saves", first_crawl) == first
 }
 
 test "of several games that save at the same time, the fastest stays" {
   order = each([0, 1, 2], [2, 1, 0], [1, 0, 2])
-  _ = tasks.map(order, pauses => save("saves", run_with(pauses)))
+  _ = tasks.map(order, pauses => save_best("saves", run_with(pauses)))
   expect saved_ticks() == 300
 }
 
 test "a crash or a failing disk leaves the old run or the new one" {
-  save("saves", run_with(1))
+  save_best("saves", run_with(1))
   faster = run_with(0)
   simulate(() => sim.with_crashes(() => {
-    save("saves", faster) catch _ {}
+    save_best("saves", faster) catch _ {}
   }))
 
   Disk.restart(Sim.below(9))
@@ -79,8 +79,8 @@ test "a file that isn't a finished run is refused, and left alone" {
   )
   io.make_folders("saves")
   io.save(file, contents)
-  expect load("saves", first_crawl) fails Damaged { file: "first-crawl.json" }
-  expect save("saves", run_with(0)) fails Damaged { .. }
+  expect load_best("saves", first_crawl) fails Damaged { file: "first-crawl.json" }
+  expect save_best("saves", run_with(0)) fails Damaged { .. }
   expect io.read_text(file) == contents
 }
 
