@@ -2,20 +2,17 @@
 import ./attempt { Attempt }
 import ./bests { Bests }
 import ./course { Course, courses }
-import ./kept { Kept }
+import ./kept { Kept, Number }
+import ./loops { Loop }
 import ./race { Race }
-
-// The kept loops have this title among the warnings.
-pub const loops_title = "Your loops"
+import ./saved_file { SavedFile, Unsaved }
 
 pub type App {
   pub readonly bests: Bests = Bests.new(),
-  // The titles of the courses whose best run hasn't been saved yet.
-  pub unsaved: Set<Text> = Set(),
-  // What last went wrong in loading or saving a course's best run, by the course's title, and
-  // likewise for the kept loops.
-  pub warnings: Map<Text, Text> = Map(),
   pub kept: Kept = Kept.new(),
+  pub unsaved: Unsaved = Unsaved {},
+  // What last went wrong in loading or saving each file.
+  pub warnings: Map<SavedFile, Text> = Map(),
   pub selected: Size = 0,
   // This is none in the menu.
   pub attempt: Attempt? = none,
@@ -53,7 +50,7 @@ pub fn App.start(edit self) {
     and started.race.moves.size == 0
     and identical(started.ghost?.run, @bests.by_title.get(courses[@selected].title))
 
-  // Starting again doesn't forget that a best has yet to be saved.
+  // Starting again doesn't forget that anything has yet to be saved.
   claim identical(@unsaved, old @unsaved)
 
   @attempt = Attempt.new(@course(), @bests.on(@course().title))
@@ -103,6 +100,42 @@ pub fn App.escape(edit self) {
   }
 }
 
+pub fn App.keep_loop(edit self, key: Number) {
+  // Keeping plans nothing, leaves the clock alone, and isn't a key between two others.
+  claim identical(self, App { ..old self, kept: @kept, unsaved: @unsaved, attempt: @attempt })
+  claim identical(@unsaved.bests, old @unsaved.bests)
+  claim if old @attempt is some(before) {
+    @attempt is some(after) and attempt.differs_only_in_prompt(before, after)
+  }
+
+  // The key gets the latest loop, in its place, and waits to be saved. No other key changes.
+  claim if old @attempt is some(before) and before.stroke.latest_loop() is some(latest) {
+    @kept.by_key.has(key)
+      and @kept.by_key[key].notches == latest
+      and @kept.by_key[key].points[0] == before.stroke.planned_shape
+      and @unsaved.loops.has(key)
+  } else {
+    identical(@kept, old @kept) and identical(@unsaved, old @unsaved)
+  }
+
+  claim every other: Number {
+    other == key
+      or (identical(@kept.by_key.get(other), (old @kept).by_key.get(other))
+        and @unsaved.loops.has(other) == (old @unsaved).loops.has(other))
+  }
+
+  edit current = @attempt else return
+  notches = current.stroke.latest_loop() else {
+    current.prompt = :no_loop
+    return
+  }
+
+  lap = Loop.of(current.stroke.planned_shape, notches) else panic("any latest loop can be kept")
+  @kept.keep(key, lap)
+  @unsaved.loops.add(key)
+  current.prompt = :kept_on(key)
+}
+
 pub fn App.is_swimming(self) -> Bool { @attempt is some(current) and current.is_live() }
 
 pub fn App.tick(edit self) {
@@ -121,15 +154,16 @@ pub fn App.tick(edit self) {
   // A best either stays as it was, or is now this very run, which is waiting to be saved.
   claim every title, best in @bests.by_title {
     identical((old @bests.by_title).get(title), best)
-      or (identical(@attempt?.race, best) and @unsaved.has(title))
+      or (identical(@attempt?.race, best) and @unsaved.bests.has(title))
   }
 
-  claim every title in old @unsaved { @unsaved.has(title) }
+  claim every title in old @unsaved.bests { @unsaved.bests.has(title) }
+  claim identical(@unsaved.loops, old @unsaved.loops)
 
   edit current = @attempt else return
   current.tick()
   if @bests.offer(current.race) {
     current.is_new_best = true
-    @unsaved.add(current.race.course.title)
+    @unsaved.bests.add(current.race.course.title)
   }
 }

@@ -53,7 +53,8 @@ test "a faster run is the next ghost and has to be saved, and a level or slower 
   later = game.current().race
   expect later.ticks() == earlier.ticks() + 8 * (flaps - 1)
   expect game.current().ghost?.run == earlier
-  expect game.current().is_new_best == is_faster and game.unsaved.has("First Crawl") == is_faster
+  expect game.current().is_new_best == is_faster
+    and game.unsaved.bests.has("First Crawl") == is_faster
   game.start()
   expect game.current().ghost?.run == if is_faster { later } else { earlier }
 }

@@ -4,7 +4,6 @@ import ./effect { Effect, Skill }
 import ./ghost { Ghost }
 import ./hinges { Move }
 import ./kept { Kept, Number }
-import ./loops { Loop }
 import ./race { Race }
 import ./stroke { Stroke }
 import ./swimmer { Place }
@@ -95,6 +94,10 @@ pub spec fn is_paused_to_ask(before: Attempt, after: Attempt) -> Bool {
   identical(after, Attempt { ..before, is_paused: true, is_asked_to_leave: true })
 }
 
+pub spec fn differs_only_in_prompt(before: Attempt, after: Attempt) -> Bool {
+  identical(after, Attempt { ..before, prompt: after.prompt })
+}
+
 // The attempt as it was at the latest gate before this tick, where it waits for a notch to be
 // planned. Returns none if there's no such gate.
 pub fn Attempt.back_at_gate(self, best: read Race?) -> Attempt? {
@@ -127,35 +130,6 @@ pub fn Attempt.back_at_gate(self, best: read Race?) -> Attempt? {
 
 pub fn Attempt.loop_effect(self) -> Effect? {
   Effect.of(@stroke.planned_shape, try @stroke.latest_loop())
-}
-
-pub fn Attempt.keep_loop(edit self, edit keys: Kept, key: Number) {
-  // Keeping plans nothing, leaves the clock alone, and isn't a key between two others.
-  claim identical(self, Attempt { ..old self, prompt: @prompt })
-
-  // The key gets the latest loop, in its place, and waits to be saved. No other key changes.
-  claim if @stroke.latest_loop() is some(latest) {
-    keys.by_key.has(key)
-      and keys.by_key[key].notches == latest
-      and keys.by_key[key].points[0] == @stroke.planned_shape
-      and keys.unsaved.has(key)
-  } else {
-    identical(keys, old keys)
-  }
-
-  claim every other: Number {
-    other == key
-      or (identical(keys.by_key.get(other), (old keys).by_key.get(other))
-        and keys.unsaved.has(other) == (old keys).unsaved.has(other))
-  }
-
-  notches = @stroke.latest_loop() else {
-    @prompt = :no_loop
-    return
-  }
-
-  keys.keep(key, Loop.of(@stroke.planned_shape, notches) else panic("any latest loop can be kept"))
-  @prompt = :kept_on(key)
 }
 
 pub fn Attempt.swim_kept(edit self, keys: Kept, key: Number) {

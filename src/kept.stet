@@ -5,16 +5,9 @@ pub const key_count = 6
 
 pub type Number = Int where 1 <= it <= key_count
 
-pub type Kept {
-  pub readonly by_key: Map<Number, Loop>,
-  // The keys that were kept in this game, and haven't been saved since.
-  pub unsaved: Set<Number> = Set(),
-}
+pub type Kept { pub readonly by_key: Map<Number, Loop> }
 
 // Starts with the loops from earlier games.
 pub fn Kept.new(take by_key: Map<Number, Loop> = Map()) -> Kept { Kept { by_key } }
 
-pub fn Kept.keep(edit self, key: Number, take lap: Loop) {
-  @by_key[key] = lap
-  @unsaved.add(key)
-}
+pub fn Kept.keep(edit self, key: Number, take lap: Loop) { @by_key[key] = lap }

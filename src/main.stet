@@ -7,7 +7,7 @@ import screen_io { ScreenIo }
 import system
 import terminal
 import extra/term_ui as ui
-import ./app { App, loops_title }
+import ./app { App }
 import ./attempt
 import ./course { courses }
 import ./kept { Kept }
@@ -20,6 +20,9 @@ import ./view
 claim never uses attempt.Attempt.new except [App.start]
 claim never uses attempt.Attempt.tick except [App.tick]
 claim never uses attempt.Attempt.back_at_gate except [App.retry_from_gate]
+
+// Nor can they keep a loop without its being saved.
+claim never uses Kept.keep except [App.keep_loop]
 
 // Nor can they ask for a letter without its capital.
 claim never uses ui.is_pressed except [keyboard.is_pressed]
@@ -40,7 +43,7 @@ fn load_bests(folder: Path, edit app: App) {
   for course in courses {
     if course.is_practice() { continue }
     saved = saves.load_best(folder, course) catch e {
-      app.warnings[course.title] = "Can't load your best run of {course.title}: {e}"
+      app.warnings[:best(course.title)] = "Can't load your best run of {course.title}: {e}"
       continue
     }
 
@@ -50,24 +53,24 @@ fn load_bests(folder: Path, edit app: App) {
 
 // A run that can't be saved stays in `unsaved`, to be tried again, and doesn't hold up the others.
 fn save_bests(folder: Path, edit app: App) {
-  for title in app.unsaved.keys() {
+  for title in app.unsaved.bests.keys() {
     saves.save_best(
       folder,
       app.bests.on(title) else panic("an unsaved run is a best run"),
     ) catch e {
-      app.warnings[title] = "Can't save your best run of {title}: {e}"
+      app.warnings[:best(title)] = "Can't save your best run of {title}: {e}"
       continue
     }
 
-    _ = app.unsaved.swap_remove(title)
-    _ = app.warnings.swap_remove(title)
+    _ = app.unsaved.bests.swap_remove(title)
+    _ = app.warnings.swap_remove(:best(title))
   }
 }
 
 // If the loops can't be loaded, every key starts empty.
 fn load_loops(folder: Path, edit app: App) {
   by_key = saves.load_loops(folder) catch e {
-    app.warnings[loops_title] = "Can't load your loops: {e}"
+    app.warnings[:loops] = "Can't load your loops: {e}"
     return
   }
 
@@ -76,14 +79,14 @@ fn load_loops(folder: Path, edit app: App) {
 
 // A key that can't be saved stays in `unsaved`, to be tried again.
 fn save_loops(folder: Path, edit app: App) {
-  for key in app.kept.unsaved.keys() {
+  for key in app.unsaved.loops.keys() {
     saves.save_loop(folder, key, app.kept.by_key[key]) catch e {
-      app.warnings[loops_title] = "Can't save your loops: {e}"
+      app.warnings[:loops] = "Can't save your loops: {e}"
       return
     }
 
-    _ = app.kept.unsaved.swap_remove(key)
-    _ = app.warnings.swap_remove(loops_title)
+    _ = app.unsaved.loops.swap_remove(key)
+    _ = app.warnings.swap_remove(:loops)
   }
 }
 
@@ -95,13 +98,13 @@ fn run_on_screen(folder: Path, edit app: App) -> ui.Ending {
   (ending, received) = terminal.full_screen(time_to_stop, screen => with ScreenIo = screen.io() {
     ui.run(edit app, screen_options, (edit draft, edit provider) => with ui.View = edit provider {
       view.show(edit draft)
-      if not draft.unsaved.is_empty() and ui.every("save", save_interval) {
+      if not draft.unsaved.bests.is_empty() and ui.every("save", save_interval) {
         save_bests(folder, edit draft)
       }
 
       // A loop is saved at once, and only waits for the timer while there's trouble with the file.
-      if not draft.kept.unsaved.is_empty()
-          and (not draft.warnings.has(loops_title) or ui.every("save loops", save_interval)) {
+      if not draft.unsaved.loops.is_empty()
+          and (not draft.warnings.has(:loops) or ui.every("save loops", save_interval)) {
         save_loops(folder, edit draft)
       }
     })
@@ -125,11 +128,9 @@ fn main() -> u8 {
 
   save_bests(folder, edit app)
   save_loops(folder, edit app)
-  var lost = app.unsaved.keys()
-  if not app.kept.unsaved.is_empty() { lost.push(loops_title) }
-  if not lost.is_empty() {
-    for title in lost {
-      Log.line("honey: {system.unquoted_line(app.warnings[title])}")
+  if not app.unsaved.is_empty() {
+    for file in app.unsaved.files() {
+      Log.line("honey: {system.unquoted_line(app.warnings[file])}")
     }
 
     return 1

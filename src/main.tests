@@ -43,7 +43,7 @@ fn opened_game() -> Player {
 // Gives the game a new best on this course, which is waiting to be saved.
 fn finish(edit game: App, course: Course) {
   game.restore_best(raced(course, route_keys(course)))
-  game.unsaved.add(course.title)
+  game.unsaved.bests.add(course.title)
 }
 
 fn keep_five_loops() {
@@ -127,8 +127,9 @@ test "a save that fails is tried again, and doesn't hold up another course's" {
   for course in [first_crawl, hairpin] { finish(edit game, course) }
   damage("first-crawl.json")
   save_bests(saves_folder, edit game)
-  expect game.unsaved.keys() == ["First Crawl"] and game.warnings.keys() == ["First Crawl"]
-  expect game.warnings["First Crawl"].contains("Can't save")
+  expect game.unsaved.bests.keys() == ["First Crawl"]
+    and game.warnings.keys() == [:best("First Crawl")]
+  expect game.warnings[:best("First Crawl")].contains("Can't save")
   expect saves.load_best(saves_folder, hairpin) is not none
   io.remove("{saves_folder}/first-crawl.json")
   save_bests(saves_folder, edit game)

@@ -1,11 +1,12 @@
 // The screen and the keys while the swimmer is in the pool.
 import extra/term_ui as ui
 import extra/tui { Color, Key }
+import ./app { App }
 import ./attempt { Attempt, tick_length }
 import ./chart
 import ./effect { Skill }
 import ./hinges { Move }
-import ./kept { Kept, Number }
+import ./kept { Number }
 import ./kept_view
 import ./keyboard { is_pressed }
 import ./palette { on_panel }
@@ -22,7 +23,8 @@ const hinge_keys: [(Key, Char, Move); 4] = [
 const key_help = " ←→ head  ↑↓ tail  Enter repeat  b undo  Space stop  p pause  r retry  Esc menu"
 const gate_help = "g retry from gate"
 
-pub fn show(edit current: Attempt, edit keys: Kept, warnings: fn()) {
+pub fn show(edit game: App, warnings: fn()) {
+  current = game.attempt else return
   if current.race.course.is_practice() { practice_heading(current) } else { race_heading(current) }
   ui.row(height: :fill, () => {
     ghost = current.ghost?.race.swimmer
@@ -31,8 +33,8 @@ pub fn show(edit current: Attempt, edit keys: Kept, warnings: fn()) {
     ui.column(width: :fill, () => {
       ui.canvas((edit frame) => pool.draw(edit frame, current.race, current.trail, ghost))
       warnings()
-      kept_view.names(keys)
-      kept_view.prompt_line(keys, current.prompt)
+      kept_view.names(game.kept)
+      kept_view.prompt_line(game.kept, current.prompt)
     })
 
     ui.column(padding: (1, 0), () => charts(current))
@@ -47,26 +49,32 @@ pub fn show(edit current: Attempt, edit keys: Kept, warnings: fn()) {
 
   ui.label(key_help, on_panel(palette.muted))
 
-  number_keys(edit current, edit keys)
-  if current.race.is_finished() { return results(current) }
+  if current.race.is_finished() { results(current) }
+  number_keys(edit game)
+  race_keys(edit game)
+}
+
+fn race_keys(edit game: App) {
+  edit current = game.attempt else return
+  if is_pressed(:char('k')) { current.prompt = :which_key }
+  if current.race.is_finished() { return }
   if is_pressed(:char('p')) { current.is_paused = not current.is_paused }
   if current.is_live() { stroke_keys(edit current) }
 }
 
 // This sees every key first, since any of them ends the prompt, and any but Esc ends Esc's
 // question.
-fn number_keys(edit current: Attempt, edit keys: Kept) {
+fn number_keys(edit game: App) {
   ui.intercept_keys(event => {
+    edit current = game.attempt else return false
     if event is not :key(:escape, :plain) { current.is_asked_to_leave = false }
     if event is not :key(_, _) { return false }
     is_asked = current.prompt.take() == :which_key
     :key(:char(typed), :plain) = event else return false
     key = Number.of(typed.to_digit(10) else return false) else return false
-    if is_asked { current.keep_loop(edit keys, key) } else { current.swim_kept(keys, key) }
+    if is_asked { game.keep_loop(key) } else { current.swim_kept(game.kept, key) }
     true
   })
-
-  if is_pressed(:char('k')) { current.prompt = :which_key }
 }
 
 fn stroke_keys(edit current: Attempt) {

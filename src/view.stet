@@ -1,7 +1,7 @@
 // Chooses the screen, and has the menu. A view runs again after every key or timer, so the state
 // changes only inside a handler.
 import extra/term_ui as ui
-import ./app { App, loops_title }
+import ./app { App }
 import ./attempt { tick_length }
 import ./course { courses }
 import ./kept_view
@@ -14,8 +14,8 @@ import ./race_view
 pub fn show(edit game: App) {
   ui.column(height: :fill, style: on_panel(palette.text), () => {
     reports = warnings(game)
-    if edit game.attempt is some(current) {
-      race_view.show(edit current, edit game.kept, () => show_warnings(reports))
+    if game.attempt is not none {
+      race_view.show(edit game, () => show_warnings(reports))
     } else {
       menu(edit game)
       show_warnings(reports)
@@ -32,15 +32,15 @@ pub fn show(edit game: App) {
 fn warnings(game: App) -> List<Text> {
   // A warning takes rows from the pool, so it waits until the swimming stops. But a loop is kept
   // while swimming, and Practice never ends.
-  is_losing_loops = not game.kept.unsaved.is_empty()
-  titles = game.warnings.keys().filter(title => {
-    not game.is_swimming() or (title == loops_title and is_losing_loops)
+  is_losing_loops = not game.unsaved.loops.is_empty()
+  files = game.warnings.keys().filter(file => {
+    not game.is_swimming() or (file is :loops and is_losing_loops)
   })
 
   shown =
-    titles.min_by(title => (title != game.course().title, title != loops_title)) else return []
+    files.min_by(file => (file != :best(game.course().title), file is not :loops)) else return []
   var reports: List<Text> = [game.warnings[shown]]
-  others = titles.filter(title => title != shown)
+  others = files.filter(file => file != shown).map(file => "{file.title()}")
   if not others.is_empty() { reports.push("Also in trouble: {others.join(", ")}") }
   reports
 }

@@ -27,14 +27,14 @@ test "k asks which key, and a number replaces what that key had, and says so" {
 
 test "with no loop or an empty key it says so, and k works in a pause" {
   var player = Player.with_loops(first_crawl)
-  before = copy player.game.kept
+  before = (player.game.kept, player.game.unsaved)
   player.press("k1")
   expect player.sees(["There's no loop to keep.", how_to_keep])
   player.press("6")
   player.wait(5)
   expect player.sees(["Key 6 is empty.", " 0 ticks"]) and player.plan().is_empty()
   player.press("kd1")
-  expect player.game.kept == before and not player.sees(["is empty"])
+  expect (player.game.kept, player.game.unsaved) == before and not player.sees(["is empty"])
   player.press("p2")
   expect player.plan() == moves_of("d" + "waassddw")
   player.press("k6")

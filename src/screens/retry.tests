@@ -28,9 +28,9 @@ test "g drops what came after the latest gate, and the race counts as if it were
 test "after g, the clock waits through keys that plan nothing" {
   var player = Player.with_loops(first_crawl)
   player.crawl_until(250)
-  before = copy player.game.kept
+  before = (player.game.kept, player.game.unsaved)
   player.press("g")
-  expect player.game.kept == before
+  expect (player.game.kept, player.game.unsaved) == before
   for keys in ["", " ", "6", "p", "1p", "k3"] {
     player.press(keys)
     player.wait(125)
@@ -141,7 +141,7 @@ test "g after a new best keeps it, and races against it" {
   player.crawl_until(300)
   best = player.race()
   player.press("g1")
-  expect player.sees(["200 ticks", "Best 300"]) and player.game.unsaved.has("First Crawl")
+  expect player.sees(["200 ticks", "Best 300"]) and player.game.unsaved.bests.has("First Crawl")
   player.wait(32 + rest)
   player.crawl_until(300 + rest)
   expect player.sees([verdict]) and not player.sees(["New best!"])

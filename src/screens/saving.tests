@@ -1,14 +1,14 @@
 // What's waiting to be saved, and where reports go. main.tests has the tests with files.
-import ../app { loops_title }
 import ../notation { first_crawl, first_crawl_keys, race_courses, raced }
 import ../player { Player }
+import ../saved_file { SavedFile }
 
 test "reports leave both charts whole, and wait for a pause unless a kept loop can't be saved" {
   var player = Player {}
   player.game.restore_best(raced(first_crawl, first_crawl_keys()))
   others = race_courses.filter(course => course != first_crawl)
-  for title in others.map(course => course.title) + [loops_title] {
-    player.game.warnings[title] = "Trouble with {title}, {"and more ".repeat(12)}to the end"
+  for file in others.map(course => SavedFile.best(course.title)) + [SavedFile.loops] {
+    player.game.warnings[file] = "Trouble with {file.title()}, {"and more ".repeat(12)}to the end"
   }
 
   player.press("s\r")
@@ -30,6 +30,6 @@ test "no keys make the game forget a best that's waiting to be saved" (choices: 
     events = player.session.active_events()
     player.session.send_event(events[choice % events.size])
     player.wait(1)
-    expect player.game.unsaved.has("First Crawl")
+    expect player.game.unsaved.bests.has("First Crawl")
   }
 }
