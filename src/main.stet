@@ -9,10 +9,10 @@ import terminal
 import extra/term_ui as ui
 import ./app { App }
 import ./attempt
-import ./course { courses }
 import ./kept { Kept }
 import ./keyboard
 import ./saves
+import ./storage
 import ./view
 
 // The screens can't start, tick or rewind a race behind the app's back, which would get round its
@@ -33,62 +33,8 @@ data Options is cli.Cli {}
 // How long the program has to finish after a signal such as SIGTERM.
 const time_to_stop = 5s
 
-const save_interval = 250ms
-
 // Without Alt, a key that's pressed just after Esc isn't lost.
 const screen_options = ui.Options { uses_mouse: false, uses_alt: false }
-
-// The game goes on without a run that can't be loaded.
-fn load_bests(folder: Path, edit app: App) {
-  for course in courses {
-    if course.is_practice() { continue }
-    saved = saves.load_best(folder, course) catch e {
-      app.warnings[:best(course.title)] = "Can't load your best run of {course.title}: {e}"
-      continue
-    }
-
-    if saved is some(run) { app.restore_best(run) }
-  }
-}
-
-// A run that can't be saved stays in `unsaved`, to be tried again, and doesn't hold up the others.
-fn save_bests(folder: Path, edit app: App) {
-  for title in app.unsaved.bests.keys() {
-    saves.save_best(
-      folder,
-      app.bests.on(title) else panic("an unsaved run is a best run"),
-    ) catch e {
-      app.warnings[:best(title)] = "Can't save your best run of {title}: {e}"
-      continue
-    }
-
-    _ = app.unsaved.bests.swap_remove(title)
-    _ = app.warnings.swap_remove(:best(title))
-  }
-}
-
-// If the loops can't be loaded, every key starts empty.
-fn load_loops(folder: Path, edit app: App) {
-  by_key = saves.load_loops(folder) catch e {
-    app.warnings[:loops] = "Can't load your loops: {e}"
-    return
-  }
-
-  app.kept = Kept.new(by_key)
-}
-
-// A key that can't be saved stays in `unsaved`, to be tried again.
-fn save_loops(folder: Path, edit app: App) {
-  for key in app.unsaved.loops.keys() {
-    saves.save_loop(folder, key, app.kept.by_key[key]) catch e {
-      app.warnings[:loops] = "Can't save your loops: {e}"
-      return
-    }
-
-    _ = app.unsaved.loops.swap_remove(key)
-    _ = app.warnings.swap_remove(:loops)
-  }
-}
 
 // Takes over the terminal, runs the view until it ends, and then puts the terminal back.
 fn run_on_screen(folder: Path, edit app: App) -> ui.Ending {
@@ -98,15 +44,7 @@ fn run_on_screen(folder: Path, edit app: App) -> ui.Ending {
   (ending, received) = terminal.full_screen(time_to_stop, screen => with ScreenIo = screen.io() {
     ui.run(edit app, screen_options, (edit draft, edit provider) => with ui.View = edit provider {
       view.show(edit draft)
-      if not draft.unsaved.bests.is_empty() and ui.every("save", save_interval) {
-        save_bests(folder, edit draft)
-      }
-
-      // A loop is saved at once, and only waits for the timer while there's trouble with the file.
-      if not draft.unsaved.loops.is_empty()
-          and (not draft.warnings.has(:loops) or ui.every("save loops", save_interval)) {
-        save_loops(folder, edit draft)
-      }
+      storage.save_when_due(folder, edit draft)
     })
   })
 
@@ -120,14 +58,12 @@ fn main() -> u8 {
   folder =
     saves.folder() else return io.report(2, "honey: set HOME or XDG_DATA_HOME, for the best runs")
   var app = App.new()
-  load_bests(folder, edit app)
-  load_loops(folder, edit app)
+  storage.load_all(folder, edit app)
   ending = run_on_screen(folder, edit app) catch e {
     return io.report(1, "honey: can't use the terminal: {e}")
   }
 
-  save_bests(folder, edit app)
-  save_loops(folder, edit app)
+  storage.save_all(folder, edit app)
   if not app.unsaved.is_empty() {
     for file in app.unsaved.files() {
       Log.line("honey: {system.unquoted_line(app.warnings[file])}")

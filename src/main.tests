@@ -3,7 +3,7 @@ import sockets { FakeSignals }
 import system { FakeDisk, FakeEnv, FakeLog, FakeStdin, FakeStdout }
 import tasks
 import unix { FakeTerminal }
-import ./course { Course }
+import ./course { Course, courses }
 import ./notation {
   first_crawl, first_crawl_keys, five_loops_kept, hairpin, hairpin_numbers, hairpin_numbers_typed,
   loop_at, loop_keys, moves_of, old_way_round, place_in_menu, race_courses, raced, route_keys,
@@ -35,8 +35,7 @@ fn damage(file: Str) {
 // A player in the menu of a game that has just loaded its files.
 fn opened_game() -> Player {
   var player = Player {}
-  load_bests(saves_folder, edit player.game)
-  load_loops(saves_folder, edit player.game)
+  storage.load_all(saves_folder, edit player.game)
   player
 }
 
@@ -92,7 +91,7 @@ test "a best run is saved, and is the ghost the next time" {
 test "every course's best is saved and loaded again" {
   var played = App.new()
   for course in race_courses { finish(edit played, course) }
-  save_bests(saves_folder, edit played)
+  storage.save_all(saves_folder, edit played)
   restarted = opened_game().game
   expect played.unsaved.is_empty() and restarted.bests.by_title.size == 6
   expect restarted.bests == played.bests
@@ -126,13 +125,13 @@ test "a save that fails is tried again, and doesn't hold up another course's" {
   var game = App.new()
   for course in [first_crawl, hairpin] { finish(edit game, course) }
   damage("first-crawl.json")
-  save_bests(saves_folder, edit game)
+  storage.save_all(saves_folder, edit game)
   expect game.unsaved.bests.keys() == ["First Crawl"]
     and game.warnings.keys() == [:best("First Crawl")]
   expect game.warnings[:best("First Crawl")].contains("Can't save")
   expect saves.load_best(saves_folder, hairpin) is not none
   io.remove("{saves_folder}/first-crawl.json")
-  save_bests(saves_folder, edit game)
+  storage.save_all(saves_folder, edit game)
   expect game.unsaved.is_empty() and game.warnings.is_empty() and saved_ticks() == 300
 }
 
@@ -169,7 +168,7 @@ test "a damaged file is still reported beside a second one, or after another cou
   var player = opened_game()
   if not has_second {
     finish(edit player.game, first_crawl)
-    save_bests(saves_folder, edit player.game)
+    storage.save_all(saves_folder, edit player.game)
   }
 
   expect player.words().contains(`"hairpin.json" is damaged`)
@@ -194,7 +193,7 @@ test "the menu reports just the courses whose files are in trouble, whatever hap
   for at, (_, is_raced) in cases {
     if not is_raced { continue }
     finish(edit player.game, race_courses[at])
-    save_bests(saves_folder, edit player.game)
+    storage.save_all(saves_folder, edit player.game)
   }
 
   for at, (state, _) in cases {
@@ -315,21 +314,21 @@ test "two open games save only the keys that were kept in them" {
   keep_five_loops()
   var first = opened_game(), second = opened_game()
   first.press("\rdak6")
-  save_loops(saves_folder, edit first.game)
+  storage.save_all(saves_folder, edit first.game)
   second.press("\raassddwwk1")
   expect not second.words().contains("6 Other")
-  save_loops(saves_folder, edit second.game)
+  storage.save_all(saves_folder, edit second.game)
   var third = opened_game()
   expect third.words().contains("1 Turn R 2 Turn L 3 Turn R 4 Turn L 5 Crawl 6 Other")
 
   // A key that's been saved isn't written again, unless it's kept again.
   second.press("k6")
   first.press("k2")
-  save_loops(saves_folder, edit second.game)
-  save_loops(saves_folder, edit first.game)
+  storage.save_all(saves_folder, edit second.game)
+  storage.save_all(saves_folder, edit first.game)
   expect opened_game().game.kept.by_key[6] == loop_at("", "aassddww")
   first.press("k6")
-  save_loops(saves_folder, edit first.game)
+  storage.save_all(saves_folder, edit first.game)
   expect opened_game().game.kept.by_key[6] == loop_at("", "da")
 }
 
@@ -410,11 +409,11 @@ test "a loop's failed save is reported while swimming, and a best's takes its pl
   var player = opened_game()
   player.choose(sidestep)
   player.press(quick_sidestep + "k1")
-  save_loops(saves_folder, edit player.game)
+  storage.save_all(saves_folder, edit player.game)
   player.wait(119)
   expect player.sees(["Can't save your loops"]) and not player.sees(["Also in trouble"])
   player.wait(1)
-  save_bests(saves_folder, edit player.game)
+  storage.save_all(saves_folder, edit player.game)
   expect player.sees([
     "120 ticks",
     "Can't save your best run of Sidestep",

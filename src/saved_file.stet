@@ -1,8 +1,22 @@
 // The files that the game saves, and what's waiting to be written to them.
+import ./course { courses }
 import ./kept { Number }
 
 // A course's best run goes by the course's title.
 pub type SavedFile = best(Text) | loops
+
+pub fn SavedFile.all() -> List<SavedFile> {
+  races = courses.filter(course => not course.is_practice())
+  races.map(course => SavedFile.best(course.title)) + [SavedFile.loops]
+}
+
+// What a report calls the file.
+pub fn SavedFile.contents(self) -> Text {
+  match self {
+    :best(title) => "your best run of {title}"
+    :loops => "your loops"
+  }
+}
 
 // What a list of the files in trouble calls it.
 pub fn SavedFile.title(self) -> Str {

@@ -1,13 +1,12 @@
 // What's waiting to be saved, and where reports go. main.tests has the tests with files.
-import ../notation { first_crawl, first_crawl_keys, race_courses, raced }
+import ../notation { first_crawl, first_crawl_keys, raced }
 import ../player { Player }
 import ../saved_file { SavedFile }
 
 test "reports leave both charts whole, and wait for a pause unless a kept loop can't be saved" {
   var player = Player {}
   player.game.restore_best(raced(first_crawl, first_crawl_keys()))
-  others = race_courses.filter(course => course != first_crawl)
-  for file in others.map(course => SavedFile.best(course.title)) + [SavedFile.loops] {
+  for file in SavedFile.all().filter(file => file != :best(first_crawl.title)) {
     player.game.warnings[file] = "Trouble with {file.title()}, {"and more ".repeat(12)}to the end"
   }
 
