@@ -1,5 +1,5 @@
 // The game's state, and what the player can do to it. It knows nothing about the screen.
-import ./attempt { Attempt }
+import ./attempt { Attempt, Prompt }
 import ./bests { Bests }
 import ./course { Course, courses }
 import ./kept { Kept, Number }
@@ -85,16 +85,15 @@ pub fn App.escape(edit self) {
   claim if old @attempt is some(before)
       and before.race.moves.size > 0
       and before.race.gates_passed < before.race.course.gates.size
-      and not before.is_asked_to_leave {
+      and before.prompt is not some(:leave) {
     @attempt is some(after) and attempt.is_paused_to_ask(before, after)
   } else {
     @attempt is none
   }
 
   edit current = @attempt else return
-  if current.race.is_under_way() and not current.is_asked_to_leave {
-    current.is_paused = true
-    current.is_asked_to_leave = true
+  if current.race.is_under_way() and current.prompt is not some(:leave) {
+    current.show_prompt(:leave)
   } else {
     @attempt = none
   }
@@ -105,7 +104,8 @@ pub fn App.keep_loop(edit self, key: Number) {
   claim identical(self, App { ..old self, kept: @kept, unsaved: @unsaved, attempt: @attempt })
   claim identical(@unsaved.bests, old @unsaved.bests)
   claim if old @attempt is some(before) {
-    @attempt is some(after) and attempt.differs_only_in_prompt(before, after)
+    news: Prompt = if before.stroke.latest_loop() is none { :no_loop } else { :kept_on(key) }
+    @attempt is some(after) and attempt.only_prompts(before, after, news)
   }
 
   // The key gets the latest loop, in its place, and waits to be saved. No other key changes.
@@ -125,15 +125,11 @@ pub fn App.keep_loop(edit self, key: Number) {
   }
 
   edit current = @attempt else return
-  notches = current.stroke.latest_loop() else {
-    current.prompt = :no_loop
-    return
-  }
-
+  notches = current.stroke.latest_loop() else return current.show_prompt(:no_loop)
   lap = Loop.of(current.stroke.planned_shape, notches) else panic("any latest loop can be kept")
   @kept.keep(key, lap)
   @unsaved.loops.add(key)
-  current.prompt = :kept_on(key)
+  current.show_prompt(:kept_on(key))
 }
 
 pub fn App.is_swimming(self) -> Bool { @attempt is some(current) and current.is_live() }

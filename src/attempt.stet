@@ -11,8 +11,16 @@ import ./swimmer { Place }
 pub const tick_length = 40ms
 const trail_length = 600
 
-// What `k` or a number has to say.
-pub type Prompt = which_key | kept_on(Number) | no_loop | empty(Number)
+// A question or a message, which lasts until the next key.
+pub type Prompt =
+  // Esc asks this, and another Esc goes to the menu.
+  | leave
+  // `k` asks this, and a number answers.
+  | which_key
+  // The rest say what a number did.
+  | kept_on(Number)
+  | no_loop
+  | empty(Number)
 
 // How things stood at the end of a tick that passed a gate.
 type Checkpoint { race: Race, stroke: Stroke, trail: List<Place> }
@@ -24,16 +32,16 @@ pub type Attempt {
   pub stroke: Stroke = Stroke.new(),
   // The latest places that the swimmer's center has been.
   pub readonly trail: List<Place> = [],
-  pub is_paused: Bool = false,
+  pub readonly is_paused: Bool = false,
   pub is_new_best: Bool = false,
   pub readonly skills_found: Set<Skill> = Set(),
-  // This lasts until the next key.
-  pub prompt: Prompt? = none,
-  // The latest key was an Esc, so another goes to the menu.
-  pub is_asked_to_leave: Bool = false,
+  pub readonly prompt: Prompt? = none,
   // One for each gate that's been passed. They're frozen, since every event copies the attempt.
   checkpoints: List<Frozen<Checkpoint>> = [],
 }
+  // The race never goes on behind Esc's question.
+  claim if @prompt is some(:leave) { @is_paused }
+
   // The ghost is level with the player's clock, or else waiting at the end of its run.
   claim if @ghost is some(rival) {
     rival.race.moves.size == min(@race.moves.size, rival.run.moves.size)
@@ -54,6 +62,19 @@ pub fn Attempt.new(take course: Course, best: read Race?) -> Attempt {
 }
 
 pub fn Attempt.is_live(self) -> Bool { not @is_paused and not @race.is_finished() }
+
+pub fn Attempt.toggle_pause(edit self) {
+  @end_prompt()
+  @is_paused = not @is_paused
+}
+
+// Takes the place of any other prompt. Asking whether to leave also pauses the race.
+pub fn Attempt.show_prompt(edit self, prompt: Prompt) {
+  @prompt = prompt
+  if prompt is :leave { @is_paused = true }
+}
+
+pub fn Attempt.end_prompt(edit self) { @prompt = none }
 
 pub fn Attempt.tick(edit self) {
   claim is_one_tick(old self, self)
@@ -89,13 +110,15 @@ pub spec fn is_one_tick(before: Attempt, after: Attempt) -> Bool {
     and after.race.moves == before.race.moves + if is_stopped or is_waiting { [] } else { [move] }
 }
 
-// It's paused, as by `p`, and asks whether to leave. Nothing else is different.
+// It's paused, as by `p`, and asks whether to leave in place of any other prompt. Nothing else is
+// different.
 pub spec fn is_paused_to_ask(before: Attempt, after: Attempt) -> Bool {
-  identical(after, Attempt { ..before, is_paused: true, is_asked_to_leave: true })
+  identical(after, Attempt { ..before, is_paused: true, prompt: :leave })
 }
 
-pub spec fn differs_only_in_prompt(before: Attempt, after: Attempt) -> Bool {
-  identical(after, Attempt { ..before, prompt: after.prompt })
+// It shows this prompt, and nothing else is different.
+pub spec fn only_prompts(before: Attempt, after: Attempt, prompt: Prompt) -> Bool {
+  identical(after, Attempt { ..before, prompt })
 }
 
 // The attempt as it was at the latest gate before this tick, where it waits for a notch to be
@@ -135,6 +158,7 @@ pub fn Attempt.loop_effect(self) -> Effect? {
 pub fn Attempt.swim_kept(edit self, keys: Kept, key: Number) {
   // A number has no way into the race but the plan, and only while the race is live.
   claim identical(self, Attempt { ..old self, stroke: @stroke, prompt: @prompt })
+  claim @prompt == if keys.by_key.has(key) { old @prompt } else { :empty(key) }
   claim if not @is_live() { identical(@stroke, old @stroke) }
 
   if not keys.by_key.has(key) { @prompt = :empty(key) }

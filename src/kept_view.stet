@@ -24,14 +24,16 @@ pub fn prompt_line(keys: Kept, prompt: Prompt?) {
       ui.label("k, then 1 to 6, keeps a loop", on_panel(palette.muted))
     }
 
-    if prompt is some(shown) {
-      ui.label(words(shown), on_panel(palette.success, bold: true))
+    if prompt is some(shown) and words(shown) is some(text) {
+      ui.label(text, on_panel(palette.success, bold: true))
     }
   })
 }
 
-fn words(prompt: Prompt) -> Text {
+// Esc's question isn't about the number keys, so it's on the status line instead.
+fn words(prompt: Prompt) -> Text? {
   match prompt {
+    :leave => none
     :which_key => "Keep it on which key?"
     :kept_on(key) => "Kept the loop on key {key}."
     :no_loop => "There's no loop to keep."

@@ -1,8 +1,8 @@
 // The screen and the keys while the swimmer is in the pool.
 import extra/term_ui as ui
-import extra/tui { Color, Key }
+import extra/tui { Color, Event, Key }
 import ./app { App }
-import ./attempt { Attempt, tick_length }
+import ./attempt { Attempt, Prompt, tick_length }
 import ./chart
 import ./effect { Skill }
 import ./hinges { Move }
@@ -42,7 +42,7 @@ pub fn show(edit game: App, warnings: fn()) {
 
   // The row of keys is full, so `g` is listed just above its end.
   ui.row(height: :fixed(1), () => {
-    loop_line(current)
+    status_line(current)
     ui.spacer()
     if current.race.gates_passed > 0 { ui.label("{gate_help} ", on_panel(palette.muted)) }
   })
@@ -56,25 +56,29 @@ pub fn show(edit game: App, warnings: fn()) {
 
 fn race_keys(edit game: App) {
   edit current = game.attempt else return
-  if is_pressed(:char('k')) { current.prompt = :which_key }
+  if is_pressed(:char('k')) { current.show_prompt(:which_key) }
   if current.race.is_finished() { return }
-  if is_pressed(:char('p')) { current.is_paused = not current.is_paused }
+  if is_pressed(:char('p')) { current.toggle_pause() }
   if current.is_live() { stroke_keys(edit current) }
 }
 
-// This sees every key first, since any of them ends the prompt, and any but Esc ends Esc's
-// question.
+// This sees every key and paste first, since it may end the prompt.
 fn number_keys(edit game: App) {
   ui.intercept_keys(event => {
     edit current = game.attempt else return false
-    if event is not :key(:escape, :plain) { current.is_asked_to_leave = false }
-    if event is not :key(_, _) { return false }
-    is_asked = current.prompt.take() == :which_key
+    is_asked = current.prompt == :which_key
+    if current.prompt is some(prompt) and is_ended_by(prompt, event) { current.end_prompt() }
     :key(:char(typed), :plain) = event else return false
     key = Number.of(typed.to_digit(10) else return false) else return false
     if is_asked { game.keep_loop(key) } else { current.swim_kept(game.kept, key) }
     true
   })
+}
+
+// Any key ends a prompt, but Esc's question waits for Esc's own handler to answer it. A paste ends
+// only that question, so that the Escs before and after one aren't two in a row.
+fn is_ended_by(prompt: Prompt, event: Event) -> Bool {
+  if prompt is :leave { event is not :key(:escape, :plain) } else { event is :key(_, _) }
 }
 
 fn stroke_keys(edit current: Attempt) {
@@ -147,8 +151,8 @@ fn titled_chart(title: Str, run: Race, upcoming: [Move], ink: Color) {
   })
 }
 
-fn loop_line(current: Attempt) {
-  if current.is_asked_to_leave {
+fn status_line(current: Attempt) {
+  if current.prompt is some(:leave) {
     ui.label(" Paused. Esc again leaves, and p carries on.", on_panel(palette.success, bold: true))
   } else if current.is_paused {
     ui.label(" Paused. Press p to carry on.", on_panel(palette.success, bold: true))
