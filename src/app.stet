@@ -132,6 +132,10 @@ pub fn App.keep_loop(edit self, key: Number) {
   current.show_prompt(:kept_on(key))
 }
 
+pub fn App.swim_kept(edit self, key: Number) {
+  if edit @attempt is some(current) { current.swim_kept(@kept, key) }
+}
+
 pub fn App.is_swimming(self) -> Bool { @attempt is some(current) and current.is_live() }
 
 pub fn App.tick(edit self) {

@@ -1,30 +1,20 @@
-// The screen and the keys while the swimmer is in the pool.
+// The screen while the swimmer is in the pool.
 import extra/term_ui as ui
-import extra/tui { Color, Event, Key }
-import ./app { App }
-import ./attempt { Attempt, Prompt, tick_length }
+import extra/tui { Color }
+import ./attempt { Attempt, tick_length }
 import ./chart
 import ./effect { Skill }
 import ./hinges { Move }
-import ./kept { Number }
+import ./kept { Kept }
 import ./kept_view
-import ./keyboard { is_pressed }
 import ./palette { on_panel }
 import ./pool
 import ./race { Race }
 
-const hinge_keys: [(Key, Char, Move); 4] = [
-  (:left, 'a', :left),
-  (:right, 'd', :right),
-  (:down, 's', :down),
-  (:up, 'w', :up),
-]
-
 const key_help = " ←→ head  ↑↓ tail  Enter repeat  b undo  Space stop  p pause  r retry  Esc menu"
 const gate_help = "g retry from gate"
 
-pub fn show(edit game: App, warnings: fn()) {
-  current = game.attempt else return
+pub fn show(current: Attempt, keys: Kept, warnings: fn()) {
   if current.race.course.is_practice() { practice_heading(current) } else { race_heading(current) }
   ui.row(height: :fill, () => {
     ghost = current.ghost?.race.swimmer
@@ -33,8 +23,8 @@ pub fn show(edit game: App, warnings: fn()) {
     ui.column(width: :fill, () => {
       ui.canvas((edit frame) => pool.draw(edit frame, current.race, current.trail, ghost))
       warnings()
-      kept_view.names(game.kept)
-      kept_view.prompt_line(game.kept, current.prompt)
+      kept_view.names(keys)
+      kept_view.prompt_line(keys, current.prompt)
     })
 
     ui.column(padding: (1, 0), () => charts(current))
@@ -50,45 +40,6 @@ pub fn show(edit game: App, warnings: fn()) {
   ui.label(key_help, on_panel(palette.muted))
 
   if current.race.is_finished() { results(current) }
-  number_keys(edit game)
-  race_keys(edit game)
-}
-
-fn race_keys(edit game: App) {
-  edit current = game.attempt else return
-  if is_pressed(:char('k')) { current.show_prompt(:which_key) }
-  if current.race.is_finished() { return }
-  if is_pressed(:char('p')) { current.toggle_pause() }
-  if current.is_live() { stroke_keys(edit current) }
-}
-
-// This sees every key and paste first, since it may end the prompt.
-fn number_keys(edit game: App) {
-  ui.intercept_keys(event => {
-    edit current = game.attempt else return false
-    is_asked = current.prompt == :which_key
-    if current.prompt is some(prompt) and is_ended_by(prompt, event) { current.end_prompt() }
-    :key(:char(typed), :plain) = event else return false
-    key = Number.of(typed.to_digit(10) else return false) else return false
-    if is_asked { game.keep_loop(key) } else { current.swim_kept(game.kept, key) }
-    true
-  })
-}
-
-// Any key ends a prompt, but Esc's question waits for Esc's own handler to answer it. A paste ends
-// only that question, so that the Escs before and after one aren't two in a row.
-fn is_ended_by(prompt: Prompt, event: Event) -> Bool {
-  if prompt is :leave { event is not :key(:escape, :plain) } else { event is :key(_, _) }
-}
-
-fn stroke_keys(edit current: Attempt) {
-  for (arrow, letter, notch) in hinge_keys {
-    if is_pressed(arrow) or is_pressed(:char(letter)) { current.stroke.plan(notch) }
-  }
-
-  if is_pressed(:enter) { current.stroke.repeat_loop() }
-  if is_pressed(:char('b')) { current.stroke.reverse_loop() }
-  if is_pressed(:char(' ')) { current.stroke.stop() }
 }
 
 fn practice_heading(current: Attempt) {
@@ -168,7 +119,6 @@ fn status_line(current: Attempt) {
   }
 }
 
-// Enter does nothing here, since the player may still be pressing it to repeat a loop.
 fn results(current: Attempt) {
   ticks = current.race.ticks()
   notice("Finished", () => {

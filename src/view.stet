@@ -5,7 +5,7 @@ import ./app { App }
 import ./attempt { tick_length }
 import ./course { courses }
 import ./kept_view
-import ./keyboard { is_pressed }
+import ./keyboard
 import ./palette { on_panel }
 import ./pool
 import ./race { Race }
@@ -14,17 +14,16 @@ import ./race_view
 pub fn show(edit game: App) {
   ui.column(height: :fill, style: on_panel(palette.text), () => {
     reports = warnings(game)
-    if game.attempt is not none {
-      race_view.show(edit game, () => show_warnings(reports))
+    if game.attempt is some(current) {
+      race_view.show(current, game.kept, () => show_warnings(reports))
     } else {
-      menu(edit game)
+      menu(game)
       show_warnings(reports)
     }
   })
 
+  keyboard.handle(edit game)
   if game.is_swimming() and ui.every("tick", tick_length) { game.tick() }
-  if game.attempt is not none { leaving_keys(edit game) }
-  if is_pressed(:char('q')) { ui.quit() }
 }
 
 // There's only room to spell out one, which is the chosen course's if it has one, or else the
@@ -49,18 +48,7 @@ fn show_warnings(reports: [Text]) {
   for report in reports { ui.text(report, on_panel(palette.warning, bold: true)) }
 }
 
-fn leaving_keys(edit game: App) {
-  if game.attempt is some(current) and current.race.is_finished() and is_pressed(:char('n')) {
-    game.move_selection(1)
-    game.start()
-  }
-
-  if is_pressed(:char('r')) { game.start() }
-  if is_pressed(:char('g')) { game.retry_from_gate() }
-  if is_pressed(:escape) { game.escape() }
-}
-
-fn menu(edit game: App) {
+fn menu(game: App) {
   ui.label(" RACING THROUGH HONEY", on_panel(palette.player, bold: true))
   ui.label(" Nothing coasts here, and a stroke that retraces itself gets you nowhere.")
   ui.row(height: :fill, () => {
@@ -71,10 +59,6 @@ fn menu(edit game: App) {
   if not game.kept.by_key.is_empty() { kept_view.names(game.kept) }
   ui.label(" {game.course().advice}")
   ui.label(" ↑↓ choose  Enter swim  q quit", on_panel(palette.muted))
-
-  if is_pressed(:up) or is_pressed(:char('w')) { game.move_selection(-1) }
-  if is_pressed(:down) or is_pressed(:char('s')) { game.move_selection(1) }
-  if is_pressed(:enter) { game.start() }
 }
 
 fn course_list(game: App) {
