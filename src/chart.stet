@@ -1,15 +1,15 @@
 // The stroke chart, on which a pen draws the head's bend across and the tail's bend up.
 import extra/tui { Color, Frame }
 import ./hinges { Move, Shape, max_bend, opposite, steps_per_notch }
+import ./loops
 import ./palette { on_panel }
-import ./stroke
 
 // A cell is twice as tall as it's wide, so a step is one column or half a row.
 pub const columns = 2 * max_bend + 1
 pub const rows = max_bend + 1
 
 // The older half of the line is faint.
-const shown_steps = stroke.remembered_notches * steps_per_notch
+const shown_steps = loops.remembered_notches * steps_per_notch
 const fresh_steps = shown_steps / 2
 
 // The sides of a cell that a line leaves by.

@@ -1,7 +1,11 @@
-// A loop that has its own place on the chart, and the way to swim it from any shape.
+// The geometry of loops: finding the one that the pen has just closed, fixing one in its place on
+// the chart, and getting to it from any shape.
 import ./hinges { Move, Shape, after_notch, steps_per_notch }
-import ./stroke
 
+// The chart shows this many notches, and a loop is one that's still on the chart.
+pub const remembered_notches = 24
+
+// A loop that has its own place on the chart.
 pub type Loop {
   pub readonly notches: List<Move>,
   // Where the pen is before each notch.
@@ -38,7 +42,7 @@ pub fn Loop.of(start: Shape, notches: [Move]) -> Loop? {
     if lap.points[0] == start and lap.notches == notches { result == lap }
   }
 
-  if notches.is_empty() or notches.size > stroke.remembered_notches { return none }
+  if notches.is_empty() or notches.size > remembered_notches { return none }
   if start.head % steps_per_notch != 0 or start.tail % steps_per_notch != 0 { return none }
   var points = List<Shape>(), shape = start
   for at, notch in notches {
@@ -86,4 +90,49 @@ pub fn lead_in(from: Shape, to: Shape) -> List<Move> {
   up = (to.tail - from.tail) / steps_per_notch
   List.filled(across.abs(), if across > 0 { Move.right } else { Move.left })
     + List.filled(up.abs(), if up > 0 { Move.up } else { Move.down })
+}
+
+// The notches since the pen was last at the point where these ones end. If those are the second
+// lobe of a figure of eight that crosses itself there, it's both lobes.
+pub fn closing_loop(notches: [Move]) -> List<Move>? {
+  recent = notches.last_items(remembered_notches)
+  path = path_of(recent)
+  start = try loop_start(path)
+  if loop_start(path[..=start]) is some(earlier)
+      and make_an_eight(path[earlier..=start], path[start..]) {
+    return copy recent[earlier..]
+  }
+
+  copy recent[start..]
+}
+
+// A point on the pen's path, in notches from where that began.
+data Offset { across: Int = 0, up: Int = 0 }
+
+// Where the pen is before each notch, and after the last.
+fn path_of(notches: [Move]) -> List<Offset> {
+  var path = List.filled(notches.size + 1, Offset {})
+  for at, notch in notches {
+    path[at + 1] = Offset { across: path[at].across + notch.head, up: path[at].up + notch.tail }
+  }
+
+  path
+}
+
+// Where the shortest closed loop at the end of this path begins.
+fn loop_start(path: [Offset]) -> Size? {
+  end = path.size - 1
+  path[..end].find_last_where(point => point == path[end])
+}
+
+// Two loops from one point make an eight if they go opposite ways round, and meet nowhere else.
+fn make_an_eight(first: [Offset], second: [Offset]) -> Bool {
+  area(first) * area(second) < 0 and Set.of(first).intersection(Set.of(second)).size == 1
+}
+
+// Above zero if this closed path goes counterclockwise.
+fn area(path: [Offset]) -> Int {
+  var total = 0
+  for at in 1..path.size { total += path[at].across * (path[at].up - path[at - 1].up) }
+  total
 }

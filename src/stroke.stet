@@ -1,10 +1,7 @@
 // Turns keys into one move for each tick. A terminal doesn't say when a key is released, so each
 // press plans one notch, and the hinges work through the plan at their own pace.
 import ./hinges { Move, Shape, after_notch, steps_per_notch }
-import ./loops { Loop }
-
-// The chart shows this many notches, and a loop is one that's still on the chart.
-pub const remembered_notches = 24
+import ./loops { Loop, closing_loop }
 
 // `b` and the numbers do something else when they follow themselves.
 type LastKey = undo | number(key: Size, presses: Size) | other
@@ -141,52 +138,4 @@ fn Stroke.extend(edit self, notches: [Move]) {
   if not notches.is_empty() { @is_held = false }
   @notches.extend(notches)
   for notch in notches { @planned_shape = after_notch(@planned_shape, notch) }
-}
-
-// The notches since the pen was last at the point where these ones end. If those are the second
-// lobe of a figure of eight that crosses itself there, it's both lobes.
-fn closing_loop(notches: [Move]) -> List<Move>? {
-  recent = notches.last_items(remembered_notches)
-  start = try loop_start(recent)
-  if loop_start(recent[..start]) is some(earlier)
-      and make_an_eight(recent[earlier..start], recent[start..]) {
-    return copy recent[earlier..]
-  }
-
-  copy recent[start..]
-}
-
-// Where the shortest closed loop at the end of these notches begins.
-fn loop_start(notches: [Move]) -> Size? {
-  var across = 0, up = 0
-  for at, notch in reverse notches {
-    across += notch.head
-    up += notch.tail
-    if across == 0 and up == 0 { return at }
-  }
-
-  none
-}
-
-// Two loops from one point make an eight if they go opposite ways round, and meet nowhere else.
-fn make_an_eight(first: [Move], second: [Move]) -> Bool {
-  area(first) * area(second) < 0
-    and Set.of(points(first)).intersection(Set.of(points(second))).size == 1
-}
-
-// Above zero if the loop goes counterclockwise.
-fn area(lap: [Move]) -> Int {
-  var total = 0
-  for at, (across, _) in points(lap) { total += across * lap[at].tail }
-  total
-}
-
-// Where the pen is after each notch, counted from where it began.
-fn points(lap: [Move]) -> List<(Int, Int)> {
-  var across = 0, up = 0
-  lap.map(notch => {
-    across += notch.head
-    up += notch.tail
-    (across, up)
-  })
 }
