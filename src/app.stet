@@ -66,7 +66,7 @@ pub fn App.retry_from_gate(edit self) {
     and identical(after.ghost?.run, @bests.by_title.get(courses[@selected].title))
     and if old @attempt is some(before) and race.gates_before(before.race) > 0 {
       race.is_at_gate(after.race, before.race, race.gates_before(before.race))
-        and after.stroke.is_held
+        and after.stroke.is_waiting_at_gate
     } else {
       identical(after.race.course, courses[@selected]) and after.race.moves.size == 0
     }

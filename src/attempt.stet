@@ -80,9 +80,9 @@ pub fn Attempt.tick(edit self) {
   claim is_one_tick(old self, self)
 
   // While it waits at a gate, nothing at all changes.
-  claim if old @stroke.is_held { identical(self, old self) }
+  claim if old @stroke.is_waiting_at_gate { identical(self, old self) }
 
-  if not @is_live() or @stroke.is_held { return }
+  if not @is_live() or @stroke.is_waiting_at_gate { return }
   move = @stroke.next_move()
   @race.tick(move)
   if edit @ghost is some(rival) { rival.catch_up(@race.ticks()) }
@@ -102,11 +102,11 @@ pub fn Attempt.tick(edit self) {
 pub spec fn is_one_tick(before: Attempt, after: Attempt) -> Bool {
   is_stopped = before.is_paused or before.race.is_finished()
   move = before.stroke.peek()
-  is_waiting = before.stroke.is_held or (before.race.moves.size == 0 and move is :rest)
+  is_waiting = before.stroke.is_waiting_at_gate or (before.race.moves.size == 0 and move is :rest)
   identical(after.race.course, before.race.course)
     and identical(after.ghost?.run, before.ghost?.run)
     and after.is_paused == before.is_paused
-    and after.stroke.is_held == before.stroke.is_held
+    and after.stroke.is_waiting_at_gate == before.stroke.is_waiting_at_gate
     and after.race.moves == before.race.moves + if is_stopped or is_waiting { [] } else { [move] }
 }
 
@@ -128,7 +128,7 @@ pub fn Attempt.back_at_gate(self, best: read Race?) -> Attempt? {
   claim if result is some(back) {
     race.is_at_gate(back.race, @race, race.gates_before(@race))
       and identical(back.ghost?.run, best)
-      and back.stroke.is_held
+      and back.stroke.is_waiting_at_gate
       and back.is_live()
   }
 
@@ -145,7 +145,7 @@ pub fn Attempt.back_at_gate(self, best: read Race?) -> Attempt? {
   Attempt {
     race: then.race,
     ghost,
-    stroke: then.stroke.held(),
+    stroke: then.stroke.waiting_at_gate(),
     trail: then.trail,
     checkpoints: copy @checkpoints[..=at],
   }

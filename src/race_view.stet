@@ -67,7 +67,7 @@ fn race_heading(current: Attempt) {
       ui.label(run.ticks().with_noun("tick", "ticks"), on_panel(palette.text, bold: true))
     })
 
-    back_at = if current.stroke.is_held { "Back at gate {run.gates_passed}" } else { "" }
+    back_at = if current.stroke.is_waiting_at_gate { "Back at gate {run.gates_passed}" } else { "" }
     ui.label(back_at, on_panel(palette.success, bold: true), align: :center, width: :fill)
     ui.row(gap: 3, () => {
       if current.ghost is some(rival) {

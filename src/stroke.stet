@@ -1,10 +1,11 @@
 // Turns keys into one move for each tick. A terminal doesn't say when a key is released, so each
 // press plans one notch, and the hinges work through the plan at their own pace.
 import ./hinges { Move, Shape, after_notch, steps_per_notch }
+import ./kept { Number }
 import ./loops { Loop, closing_loop }
 
 // `b` and the numbers do something else when they follow themselves.
-type LastKey = undo | number(key: Size, presses: Size) | other
+type LastKey = undo | number(key: Number, presses: Size) | other
 
 pub type Stroke {
   // Every notch so far, both swum and planned.
@@ -18,11 +19,11 @@ pub type Stroke {
   // draw.
   kept_lap_size: Size? = none,
   // While this is true, the hinges stay where they are, even partway through a notch.
-  pub readonly is_held: Bool = false,
+  pub readonly is_waiting_at_gate: Bool = false,
 }
-  // No key starts a hold. One ends when a notch is planned, and at no other time.
+  // No key starts the wait at a gate. It ends when a notch is planned, and at no other time.
   claim every method {
-    @is_held == (old @is_held and @notches.size <= old @notches.size)
+    @is_waiting_at_gate == (old @is_waiting_at_gate and @notches.size <= old @notches.size)
   }
 
 pub fn Stroke.new() -> Stroke { Stroke {} }
@@ -68,7 +69,7 @@ pub fn Stroke.reverse_loop(edit self) {
 
 // Plans a lap of the loop that's kept on a number key, with a lead-in if the pen will be off it.
 // From the third press in a row, it holds back as `repeat_loop` does.
-pub fn Stroke.swim_kept(edit self, key: Size, kept: read Loop?) {
+pub fn Stroke.swim_kept(edit self, key: Number, kept: read Loop?) {
   spec before = old self
   spec is_third = before.last_key is :number(last, earlier) and last == key and earlier >= 2
 
@@ -103,23 +104,27 @@ pub fn Stroke.stop(edit self) {
   }
 }
 
-// The stroke as if it had been typed by hand up to the notch that's under way, and held there
+// The stroke as if it had been typed by hand up to the notch that's under way, where it waits
 // until a key plans another.
-pub fn Stroke.held(take self) -> Stroke {
+pub fn Stroke.waiting_at_gate(take self) -> Stroke {
   @stop()
-  Stroke { ..self, kept_lap_size: none, is_held: true }
+  Stroke { ..self, kept_lap_size: none, is_waiting_at_gate: true }
 }
 
 // The move that `next_move` will return.
 pub fn Stroke.peek(self) -> Move {
-  if @is_held or @steps_left() == 0 { :rest } else { @notches[@steps_done / steps_per_notch] }
+  if @is_waiting_at_gate or @steps_left() == 0 {
+    :rest
+  } else {
+    @notches[@steps_done / steps_per_notch]
+  }
 }
 
 pub fn Stroke.next_move(edit self) -> Move {
   claim result == (old self).peek()
 
   move = @peek()
-  if not @is_held and @steps_left() > 0 { @steps_done += 1 }
+  if not @is_waiting_at_gate and @steps_left() > 0 { @steps_done += 1 }
   move
 }
 
@@ -135,7 +140,7 @@ fn Stroke.is_more_waiting_than(self, lap: [Move]) -> Bool {
 }
 
 fn Stroke.extend(edit self, notches: [Move]) {
-  if not notches.is_empty() { @is_held = false }
+  if not notches.is_empty() { @is_waiting_at_gate = false }
   @notches.extend(notches)
   for notch in notches { @planned_shape = after_notch(@planned_shape, notch) }
 }

@@ -128,7 +128,7 @@ test "from any shape, a number plans what could be typed, and ends in the whole 
   drawn = placed(kept.start(), kept.notches)
   for keys in ways_to_bend() + [""] {
     var stroke = planned(notches_of(keys))
-    stroke.swim_kept(0, kept)
+    stroke.swim_kept(1, kept)
     typed = planned(stroke.notches)
     expect stroke.upcoming() == typed.upcoming() and stroke.planned_shape == typed.planned_shape
     swum = placed(Shape {}, stroke.notches).last_items(drawn.size)
@@ -149,7 +149,7 @@ test "holding a number from rest never leaves more than its lead-in and two laps
   way_in = kept.points.map(point => (point.head - pen.head).abs() + (point.tail - pen.tail).abs())
   most = (way_in.min() else panic("a loop has points")) + 2 * kept.notches.size * steps_per_notch
   for ticks in gaps {
-    stroke.swim_kept(0, kept)
+    stroke.swim_kept(1, kept)
     expect 0 < stroke.upcoming().size <= most
     for _ in 0..ticks % 40 { _ = stroke.next_move() }
   }
@@ -163,7 +163,7 @@ test "as many laps backward as a number swam forward end where the first lap beg
   kept = drawn_loop(notches + notches_of(endings())) else return
   var stroke = planned(bends), moves = List<Move>()
   for _ in 0..laps {
-    stroke.swim_kept(0, kept)
+    stroke.swim_kept(1, kept)
     moves.append(stroke.finish())
   }
 
@@ -178,7 +178,7 @@ test "as many laps backward as a number swam forward end where the first lap beg
 
 test "a number's lap is one loop until a hinge key or Space changes the plan" {
   var stroke = planned(notches_of("ddwwaass"))
-  stroke.swim_kept(0, loop_at("", "ssaawwdd"))
+  stroke.swim_kept(1, loop_at("", "ssaawwdd"))
   for _ in 0..each(61, 64) { _ = stroke.next_move() }
   stroke.stop()
   expect stroke.latest_loop() == notches_of("ssaawwdd")
@@ -187,48 +187,48 @@ test "a number's lap is one loop until a hinge key or Space changes the plan" {
   expect stroke.latest_loop() == notches_of("ddwwaassssaawwdd")
 
   // This loop starts at the head's limit, and passes its start halfway round.
-  stroke.swim_kept(1, loop_at("dd", "wsws"))
+  stroke.swim_kept(2, loop_at("dd", "wsws"))
   stroke.plan(:right)
   expect stroke.latest_loop() == notches_of("wsws")
   for notch in notches_of("ad") { stroke.plan(notch) }
   expect stroke.latest_loop() == notches_of("ad")
 }
 
-test "a held stroke keeps only the notch under way, and finishes it once another is planned" {
+test "at a gate, a stroke keeps only the notch under way, and finishes it once another is planned" {
   var stroke = planned(notches_of("ddww"))
   for _ in 0..5 { _ = stroke.next_move() }
-  stroke = stroke.held()
+  stroke = stroke.waiting_at_gate()
 
   // None of these plans a notch, since there's no loop and the head will be at its limit.
   stroke.plan(:right)
   stroke.repeat_loop()
   stroke.reverse_loop()
-  stroke.swim_kept(0, none)
+  stroke.swim_kept(1, none)
   stroke.stop()
-  expect stroke.is_held and stroke.next_move() is :rest
+  expect stroke.is_waiting_at_gate and stroke.next_move() is :rest
   stroke.plan(:down)
   expect stroke.finish() == moves_of("ds")[1..]
 }
 
-test "a held stroke finds its loop from the line, and takes b or a number as a first press" {
+test "at a gate, a stroke finds its loop from the line, and takes b or a number as a first press" {
   second_lobe = loop_at("", "ssaawwdd")
   var stroke = planned(notches_of("ddwwaass"))
-  stroke.swim_kept(0, second_lobe)
+  stroke.swim_kept(1, second_lobe)
   _ = stroke.finish()
-  expect stroke.held().latest_loop() == notches_of("ddwwaassssaawwdd")
+  expect stroke.waiting_at_gate().latest_loop() == notches_of("ddwwaassssaawwdd")
 
-  stroke.swim_kept(0, second_lobe)
-  stroke = stroke.held()
-  for _ in 0..3 { stroke.swim_kept(0, second_lobe) }
+  stroke.swim_kept(1, second_lobe)
+  stroke = stroke.waiting_at_gate()
+  for _ in 0..3 { stroke.swim_kept(1, second_lobe) }
   expect stroke.finish() == moves_of("ssaawwdd".repeat(2))
 
   stroke.reverse_loop()
-  stroke = stroke.held()
+  stroke = stroke.waiting_at_gate()
   stroke.reverse_loop()
   expect stroke.finish() == moves_of("aassddww")
 }
 
-type Action = plan(Move) | repeat | undo | stop | hold | number(Bool) | tick
+type Action = plan(Move) | repeat | undo | stop | wait_at_gate | number(Bool) | tick
 
 test "the hinges can always follow the plan, and end where it says" (actions: List<Action>) {
   var stroke = Stroke.new(), shape = Shape {}
@@ -238,9 +238,9 @@ test "the hinges can always follow the plan, and end where it says" (actions: Li
       :repeat => stroke.repeat_loop()
       :undo => stroke.reverse_loop()
       :stop => stroke.stop()
-      :hold => stroke = stroke.held()
-      :number(true) => stroke.swim_kept(0, loop_at("a", "sdwdwasa"))
-      :number(false) => stroke.swim_kept(1, loop_at("", "ddwwaass"))
+      :wait_at_gate => stroke = stroke.waiting_at_gate()
+      :number(true) => stroke.swim_kept(1, loop_at("a", "sdwdwasa"))
+      :number(false) => stroke.swim_kept(2, loop_at("", "ddwwaass"))
       :tick => shape = shape.after(stroke.next_move())
     }
   }
