@@ -12,6 +12,9 @@ const dot_bits: [[u8; 2]; 4] = [[0x01, 0x08], [0x02, 0x10], [0x04, 0x20], [0x40,
 type Mark = dots(u8) | glyph(Char)
 data Cell { mark: Mark = :dots(0), ink: Color = :usual, paper: Color }
 
+// Where a dot is kept: its cell's position in `cells`, and its bit in that cell's mark.
+data Dot { cell: Size, bit: u8 }
+
 // Points are in dots from the top left. Whatever falls outside the picture isn't drawn.
 pub type Picture { pub readonly columns: Size, pub readonly rows: Size, cells: List<Cell> }
 
@@ -24,22 +27,22 @@ pub fn Picture.new(columns: Size, rows: Size, paper: fn(Point) -> Color) -> Pict
   Picture { columns, rows, cells }
 }
 
-pub fn middle_of_cell(column: Int, row: Int) -> Point {
+fn middle_of_cell(column: Int, row: Int) -> Point {
   vec2((F64(column) + 0.5) * F64(dots_across), (F64(row) + 0.5) * F64(dots_down))
 }
 
 // A cell has only one ink, so a dot in a new one wipes out what the cell held.
 pub fn Picture.dot(edit self, point: Point, ink: Color) {
-  (x, y) = @dot_at(point) else return
-  edit cell = @cells[y / dots_down * @columns + x / dots_across]
+  dot = @dot_at(point) else return
+  edit cell = @cells[dot.cell]
   kept: u8 = if cell.mark is :dots(bits) and cell.ink == ink { bits } else { 0 }
-  cell.mark = :dots(kept | dot_bits[y % dots_down][x % dots_across])
+  cell.mark = :dots(kept | dot.bit)
   cell.ink = ink
 }
 
 pub fn Picture.glyph(edit self, point: Point, glyph: Char, ink: Color) {
-  (x, y) = @dot_at(point) else return
-  edit cell = @cells[y / dots_down * @columns + x / dots_across]
+  dot = @dot_at(point) else return
+  edit cell = @cells[dot.cell]
   cell.mark = :glyph(glyph)
   cell.ink = ink
 }
@@ -57,15 +60,15 @@ pub fn Picture.label(edit self, point: Point, text: Str, ink: Color) {
 
 // Changes the ink of the cell at this point, and keeps its dots.
 pub fn Picture.recolor(edit self, point: Point, ink: Color) {
-  (x, y) = @dot_at(point) else return
-  @cells[y / dots_down * @columns + x / dots_across].ink = ink
+  dot = @dot_at(point) else return
+  @cells[dot.cell].ink = ink
 }
 
 pub fn Picture.has(self, point: Point) -> Bool { @dot_at(point) is not none }
 
 pub fn Picture.glyph_at(self, point: Point) -> Char? {
-  (x, y) = try @dot_at(point)
-  if @cells[y / dots_down * @columns + x / dots_across].mark is :glyph(char) { char } else { none }
+  dot = try @dot_at(point)
+  if @cells[dot.cell].mark is :glyph(char) { char } else { none }
 }
 
 // Calls `mark` with the middle of each dot in a disc.
@@ -104,8 +107,12 @@ pub fn Picture.paint(self, edit frame: Frame) {
 // Rounds down.
 pub fn whole(number: F64) -> Int { number.floor().to_int() else panic("a picture is finite") }
 
-fn Picture.dot_at(self, point: Point) -> (Size, Size)? {
+fn Picture.dot_at(self, point: Point) -> Dot? {
   x = whole(point.x)
   y = whole(point.y)
-  if 0 <= x < @columns * dots_across and 0 <= y < @rows * dots_down { (x, y) } else { none }
+  if not (0 <= x < @columns * dots_across and 0 <= y < @rows * dots_down) { return none }
+  Dot {
+    cell: y / dots_down * @columns + x / dots_across,
+    bit: dot_bits[y % dots_down][x % dots_across],
+  }
 }

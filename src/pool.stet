@@ -23,6 +23,14 @@ const gate_margin = 1.0
 // A speck in a current drifts for this many ticks, and then starts again.
 const speck_life = 100
 
+// A square's x is multiplied by this to seed its speck. Any large number would do, so that no two
+// squares in sight share a seed, but another would move every speck.
+const seeds_per_column = 7919
+
+// The arrow to a gate goes this much of the way from the middle to the edge, or to the gate if
+// that's nearer. The edge itself is outside the picture, where nothing is drawn.
+const arrow_reach = 0.92
+
 // A current this fast, in lengths for each tick, gives the honey its lightest color.
 const brisk_flow = 0.008
 
@@ -107,7 +115,7 @@ fn draw_specks(edit canvas: Picture, camera: Camera, run: Race) {
   bottom_right = camera.in_pool(camera.middle * 2.0)
   for y in whole(bottom_right.y)..=whole(top_left.y) {
     for x in whole(top_left.x)..=whole(bottom_right.x) {
-      var scatter = random.new(u64.wrap(x * 7919 + y))
+      var scatter = random.new(u64.wrap(x * seeds_per_column + y))
       speck = vec2(F64(x) + scatter.float(), F64(y) + scatter.float())
       flow = flow_at(run.course.currents, speck)
       if flow.length() == 0.0 {
@@ -156,7 +164,7 @@ fn is_in_sight(canvas: Picture, camera: Camera, gate: Gate) -> Bool {
 fn point_toward(edit canvas: Picture, camera: Camera, target: Point) {
   offset = camera.on_screen(target) - camera.middle
   overshoot = (offset.abs() / camera.middle).max_abs_component()
-  edge = camera.middle + offset * (0.92 / max(overshoot, 1.0))
+  edge = camera.middle + offset * (arrow_reach / max(overshoot, 1.0))
   canvas.label(edge, "{arrow_for(flipped(offset))} gate", palette.success)
 }
 
@@ -173,6 +181,9 @@ fn draw_swimmer(edit canvas: Picture, camera: Camera, swimmer: Swimmer, body: Co
     })
   }
 
+  // A dot in the head's ink would wipe out the body's dots in its cell, and leave a gap at the
+  // neck. So the whole face is drawn in the body's ink first, and only then are its cells
+  // recolored.
   face = spine[2].mix(spine[3], 0.85)
   over_disc(face, 0.2 * camera.scale, dot => canvas.dot(dot, body))
   over_disc(face, 0.2 * camera.scale, dot => canvas.recolor(dot, head))
