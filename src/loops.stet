@@ -96,43 +96,51 @@ pub fn lead_in(from: Shape, to: Shape) -> List<Move> {
 // lobe of a figure of eight that crosses itself there, it's both lobes.
 pub fn closing_loop(notches: [Move]) -> List<Move>? {
   recent = notches.last_items(remembered_notches)
-  path = path_of(recent)
-  start = try loop_start(path)
-  if loop_start(path[..=start]) is some(earlier)
-      and make_an_eight(path[earlier..=start], path[start..]) {
+  start = try loop_start(recent)
+  if loop_start(recent[..start]) is some(earlier)
+      and make_an_eight(recent[earlier..start], recent[start..]) {
     return copy recent[earlier..]
   }
 
   copy recent[start..]
 }
 
-// A point on the pen's path, in notches from where that began.
+// How far some notches take the pen. Unlike a Shape, it has no limits.
 data Offset { across: Int = 0, up: Int = 0 }
 
-// Where the pen is before each notch, and after the last.
-fn path_of(notches: [Move]) -> List<Offset> {
-  var path = List.filled(notches.size + 1, Offset {})
-  for at, notch in notches {
-    path[at + 1] = Offset { across: path[at].across + notch.head, up: path[at].up + notch.tail }
-  }
-
-  path
+fn Offset.plus(self, notch: Move) -> Offset {
+  Offset { across: @across + notch.head, up: @up + notch.tail }
 }
 
-// Where the shortest closed loop at the end of this path begins.
-fn loop_start(path: [Offset]) -> Size? {
-  end = path.size - 1
-  path[..end].find_last_where(point => point == path[end])
+// Where the shortest closed loop at the end of these notches begins.
+fn loop_start(notches: [Move]) -> Size? {
+  var offset = Offset {}
+  for at, notch in reverse notches {
+    offset = offset.plus(notch)
+    if offset == Offset {} { return at }
+  }
+
+  none
+}
+
+// Where the pen is after each notch, counted from where it began.
+fn path_of(lap: [Move]) -> List<Offset> {
+  var offset = Offset {}
+  lap.map(notch => {
+    offset = offset.plus(notch)
+    offset
+  })
 }
 
 // Two loops from one point make an eight if they go opposite ways round, and meet nowhere else.
-fn make_an_eight(first: [Offset], second: [Offset]) -> Bool {
-  area(first) * area(second) < 0 and Set.of(first).intersection(Set.of(second)).size == 1
+fn make_an_eight(first: [Move], second: [Move]) -> Bool {
+  area(first) * area(second) < 0
+    and Set.of(path_of(first)).intersection(Set.of(path_of(second))).size == 1
 }
 
-// Above zero if this closed path goes counterclockwise.
-fn area(path: [Offset]) -> Int {
+// Above zero if the loop goes counterclockwise.
+fn area(lap: [Move]) -> Int {
   var total = 0
-  for at in 1..path.size { total += path[at].across * (path[at].up - path[at - 1].up) }
+  for at, point in path_of(lap) { total += point.across * lap[at].tail }
   total
 }
