@@ -4,6 +4,26 @@ import ../notation { crosscurrents, first_crawl, practice_pool, route_keys, stir
 import ../player { Player, esc }
 import ../race { Race }
 
+test "the first race in README.md goes as it says" {
+  var player = Player {}
+  player.press("\rdwaassddw")
+  _ = player.finish_stroke()
+  expect player.sees(["This loop: 0.65 ahead, 0.02 to the right", "✓ Crawl"])
+  player.press("k")
+  expect player.sees(["Keep it on which key?"])
+  player.press("1")
+  expect player.sees(["Kept the loop on key 1.", "1 Crawl"])
+  player.press(esc + "s\r")
+  expect player.sees(["First Crawl   Gates 0/3   0 ticks"])
+  player.crawl_until(300)
+  expect player.sees([
+    "Finished",
+    "300 ticks (12.00 s)",
+    "50 faster than par",
+    "New best! It returns as the ghost.",
+  ])
+}
+
 test "a pause stops the clock and the current, and takes no strokes" {
   var player = Player.on_course(stirred_jar)
   player.press("dw")
