@@ -2,7 +2,6 @@
 import ./course { Course }
 import ./effect { Effect, Skill }
 import ./ghost { Ghost }
-import ./hinges { Move }
 import ./kept { Kept, Number }
 import ./race { Race }
 import ./stroke { Stroke }

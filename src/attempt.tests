@@ -1,4 +1,5 @@
 import ./course { courses }
+import ./hinges { Move }
 import ./notation { notches_of, practice_pool, raced, route_keys, stirred_jar }
 
 pub fn press(edit attempt: Attempt, keys: Str) {
