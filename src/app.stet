@@ -133,6 +133,10 @@ pub fn App.keep_loop(edit self, key: Number) {
 }
 
 pub fn App.swim_kept(edit self, key: Number) {
+  // A number changes no best and no kept loop, and leaves the race itself to the ticks.
+  claim identical(self, App { ..old self, attempt: @attempt })
+  claim identical(@attempt?.race, (old @attempt)?.race)
+
   if edit @attempt is some(current) { current.swim_kept(@kept, key) }
 }
 
